@@ -1,0 +1,38 @@
+// A prefix, and the aligned block of addresses that it stands for.
+
+import ./address { Address, Width, highest, plus }
+import ./problem { Problem }
+
+// The addresses of `width` bits that have the same leading `length` bits as `first`.
+pub type Prefix {
+  pub readonly width: Width,
+  pub readonly first: Address,
+  pub readonly length: Width,
+}
+
+pub Prefix is Equal
+
+// Prints the first address in hexadecimal, and then the length, as in 0x0a000000/8.
+pub Prefix is Shown {
+  fn text(self) -> Text { "0x{@first.hex(@width.ceil_div(4))}/{@length}" }
+}
+
+// Returns the block that starts at `first`. A bit that's set after the prefix is refused, since
+// it's often a typing mistake, and dropping it would silently admit other addresses.
+pub fn Prefix.new(width: Width, first: Address, length: Int) -> Prefix fails Problem {
+  block = Prefix.containing(width, first, length)
+  if block.first != first { fail :misaligned(first, block.length) }
+  block
+}
+
+// Returns the block of this length that holds an address.
+pub fn Prefix.containing(width: Width, address: Address, length: Int) -> Prefix fails Problem {
+  if length < 0 or length > width { fail :bad_length(length, width) }
+  if address > highest(width) { fail :too_wide(address, width) }
+  Prefix { width, first: address.bit_and(highest(width - length).bit_not()), length }
+}
+
+// Returns the block's highest address.
+pub fn Prefix.last(self) -> Address { plus(@first, highest(@width - @length)) }
+
+pub fn Prefix.has(self, address: Address) -> Bool { @first <= address and address <= @last() }

@@ -1,0 +1,15 @@
+import ./address { Address, Width }
+
+// Why a call was refused.
+pub type Problem = too_wide(Address, Width) | bad_length(Int, Width) | misaligned(Address, Width)
+
+Problem is Shown {
+  fn text(self) -> Text {
+    match self {
+      :too_wide(address, width) => "the address {address} doesn't fit in {width} bits"
+      :bad_length(length, width) => "a prefix's length must be from 0 to {width}, but is {length}"
+      :misaligned(address, length) =>
+        "the address {address} has bits set after a prefix of length {length}"
+    }
+  }
+}
