@@ -2,6 +2,7 @@
 
 import ./address { Address, Width, highest, plus }
 import ./problem { Problem }
+import ./ranges { Range }
 
 // The addresses of `width` bits that have the same leading `length` bits as `first`.
 pub type Prefix {
@@ -36,3 +37,5 @@ pub fn Prefix.containing(width: Width, address: Address, length: Int) -> Prefix 
 pub fn Prefix.last(self) -> Address { plus(@first, highest(@width - @length)) }
 
 pub fn Prefix.has(self, address: Address) -> Bool { @first <= address and address <= @last() }
+
+pub fn Prefix.range(self) -> Range { Range { first: @first, last: @last() } }

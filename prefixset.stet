@@ -2,11 +2,53 @@
 
 pub module
 
-import ./address
+import u128
+import ./address { highest }
 import ./prefix
 import ./problem
+import ./ranges
 
 pub type Address = address.Address
 pub type Width = address.Width
 pub type Prefix = prefix.Prefix
+pub type Range = ranges.Range
 pub type Problem = problem.Problem
+
+// A set of addresses of `width` bits. `ranges` is the fewest ranges that hold it, in ascending
+// order.
+pub type PrefixSet { pub readonly width: Width, pub readonly ranges: List<Range> }
+
+// Two sets are equal if they have the same width and the same addresses.
+pub PrefixSet is Equal
+
+pub fn PrefixSet.empty(width: Width) -> PrefixSet { PrefixSet { width, ranges: [] } }
+
+pub fn PrefixSet.full(width: Width) -> PrefixSet {
+  PrefixSet { width, ranges: [Range { first: u128.zero, last: highest(width) }] }
+}
+
+// Returns the addresses that are in any of the ranges, which may overlap and be in any order.
+pub fn PrefixSet.of_ranges(width: Width, parts: [Range]) -> PrefixSet fails Problem {
+  top = highest(width)
+  for part in parts {
+    if part.last > top { fail :too_wide(part.last, width) }
+  }
+
+  PrefixSet { width, ranges: ranges.canonical(parts) }
+}
+
+// Returns the addresses that are in any of the blocks, which may overlap and be in any order.
+pub fn PrefixSet.of_prefixes(width: Width, parts: [Prefix]) -> PrefixSet fails Problem {
+  for part in parts { check_same_width(width, part.width) }
+  PrefixSet { width, ranges: ranges.canonical(parts.map(part => part.range())) }
+}
+
+// The same number is another address at another width, so mixing widths has no one meaning.
+fn check_same_width(expected: Width, found: Width) fails Problem {
+  if found != expected { fail :mixed_widths(expected, found) }
+}
+
+pub fn PrefixSet.is_empty(self) -> Bool { @ranges.is_empty() }
+
+// Says whether an address is in the set. One that's too wide for the set is not in it.
+pub fn PrefixSet.has(self, address: Address) -> Bool { ranges.find(@ranges, address) is not none }

@@ -1,15 +1,22 @@
 import ./address { Address, Width }
 
 // Why a call was refused.
-pub type Problem = too_wide(Address, Width) | bad_length(Int, Width) | misaligned(Address, Width)
+pub type Problem =
+  | too_wide(Address, Width)
+  | bad_length(Int, Width)
+  | misaligned(Address, Width)
+  | backwards(Address, Address)
+  | mixed_widths(Width, Width)
 
-Problem is Shown {
+pub Problem is Shown {
   fn text(self) -> Text {
     match self {
       :too_wide(address, width) => "the address {address} doesn't fit in {width} bits"
       :bad_length(length, width) => "a prefix's length must be from 0 to {width}, but is {length}"
       :misaligned(address, length) =>
         "the address {address} has bits set after a prefix of length {length}"
+      :backwards(first, last) => "a range starts at {first}, which is after its end at {last}"
+      :mixed_widths(expected, found) => "expected a width of {expected} bits, but found {found}"
     }
   }
 }

@@ -1,0 +1,40 @@
+// Sets of addresses as lists of ranges.
+//
+// A list is *canonical* if its ranges ascend, with a gap between each and the next. A set has just
+// one canonical list.
+
+import ./address { Address, minus, one }
+import ./problem { Problem }
+
+// The addresses from `first` to `last`. It includes both, so that it can reach the highest address.
+pub data Range { first: Address, last: Address } where first <= last
+
+pub fn Range.new(first: Address, last: Address) -> Range fails Problem {
+  if first > last { fail :backwards(first, last) }
+  Range { first, last }
+}
+
+// Returns the canonical list for ranges that are in any order, and may overlap.
+pub fn canonical(take ranges: List<Range>) -> List<Range> {
+  var sorted = ranges, out = List<Range>()
+  sorted.sort_with((a, b) => a.first < b.first)
+  for range in sorted { append(edit out, range) }
+  out
+}
+
+// Adds a range that starts no earlier than the others, joining it to the last one if they touch.
+fn append(edit out: List<Range>, range: Range) {
+  if out.last() is some(top) and (range.first <= top.last or minus(range.first, top.last) == one) {
+    if range.last > top.last {
+      out[out.size - 1] = Range { first: top.first, last: range.last }
+    }
+  } else {
+    out.push(range)
+  }
+}
+
+// Returns the range of a canonical list that holds an address.
+pub fn find(ranges: [Range], address: Address) -> Range? {
+  range = try ranges.get(ranges.partition_point(range => range.last < address))
+  if range.first <= address { range } else { none }
+}

@@ -1,0 +1,39 @@
+// A plain model of a set: a list with a Bool for each address of a small space.
+
+import prefixset { Prefix, PrefixSet, Range }
+import u128 { wrap }
+
+pub const small_width = 6
+pub const small_size = 64
+
+pub type Small = Int where 0 <= it < small_size
+
+// A generated range, which is kept short so that a set has many gaps.
+pub data Run { start: Small, extra: u8 }
+
+pub fn range(first: Int, last: Int) -> Range { Range { first: wrap(first), last: wrap(last) } }
+
+fn Run.end(self) -> Int { min(@start + Int(@extra) % 6, small_size - 1) }
+
+pub fn set_of(runs: [Run]) -> PrefixSet {
+  PrefixSet.of_ranges(small_width, runs.map(run => range(run.start, run.end())))
+}
+
+pub fn model_of(runs: [Run]) -> List<Bool> {
+  List.filled_by(small_size, at => runs.any(run => run.start <= at <= run.end()))
+}
+
+// Asks a set about each address of its space.
+pub fn members(set: PrefixSet) -> List<Bool> {
+  List.filled_by(1 << set.width, at => set.has(wrap(at)))
+}
+
+// Builds a set from its addresses, one at a time.
+pub fn from_members(width: prefixset.Width, members: [Bool]) -> PrefixSet {
+  var singles = List<Prefix>()
+  for at, is_member in members {
+    if is_member { singles.push(Prefix.new(width, wrap(at), width)) }
+  }
+
+  PrefixSet.of_prefixes(width, singles)
+}
