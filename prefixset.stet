@@ -52,3 +52,40 @@ pub fn PrefixSet.is_empty(self) -> Bool { @ranges.is_empty() }
 
 // Says whether an address is in the set. One that's too wide for the set is not in it.
 pub fn PrefixSet.has(self, address: Address) -> Bool { ranges.find(@ranges, address) is not none }
+
+// Returns the addresses that are in either set.
+pub fn PrefixSet.union(self, other: PrefixSet) -> PrefixSet fails Problem {
+  check_same_width(@width, other.width)
+  PrefixSet { width: @width, ranges: ranges.union(@ranges, other.ranges) }
+}
+
+// Returns the addresses that are in both sets.
+pub fn PrefixSet.intersection(self, other: PrefixSet) -> PrefixSet fails Problem {
+  check_same_width(@width, other.width)
+  PrefixSet { width: @width, ranges: ranges.intersection(@ranges, other.ranges) }
+}
+
+// Returns the addresses of this width that aren't in the set.
+pub fn PrefixSet.complement(self) -> PrefixSet {
+  PrefixSet { width: @width, ranges: ranges.complement(@ranges, highest(@width)) }
+}
+
+// Returns the addresses that are in this set and not in the other.
+pub fn PrefixSet.difference(self, other: PrefixSet) -> PrefixSet fails Problem {
+  @intersection(other.complement())
+}
+
+// Returns the addresses that are in just one of the sets.
+pub fn PrefixSet.symmetric_difference(self, other: PrefixSet) -> PrefixSet fails Problem {
+  @union(other).difference(@intersection(other))
+}
+
+// Says whether every address of this set is in the other.
+pub fn PrefixSet.is_subset_of(self, other: PrefixSet) -> Bool fails Problem {
+  @difference(other).is_empty()
+}
+
+// Says whether some address is in both sets.
+pub fn PrefixSet.overlaps(self, other: PrefixSet) -> Bool fails Problem {
+  not @intersection(other).is_empty()
+}

@@ -3,7 +3,8 @@
 // A list is *canonical* if its ranges ascend, with a gap between each and the next. A set has just
 // one canonical list.
 
-import ./address { Address, minus, one }
+import u128
+import ./address { Address, minus, one, plus }
 import ./problem { Problem }
 
 // The addresses from `first` to `last`. It includes both, so that it can reach the highest address.
@@ -37,4 +38,46 @@ fn append(edit out: List<Range>, range: Range) {
 pub fn find(ranges: [Range], address: Address) -> Range? {
   range = try ranges.get(ranges.partition_point(range => range.last < address))
   if range.first <= address { range } else { none }
+}
+
+// The functions below take canonical lists, and return one.
+
+pub fn union(a: [Range], b: [Range]) -> List<Range> {
+  var out = List<Range>(), i = 0, j = 0
+  while i < a.size or j < b.size {
+    if j == b.size or (i < a.size and a[i].first <= b[j].first) {
+      append(edit out, a[i])
+      i += 1
+    } else {
+      append(edit out, b[j])
+      j += 1
+    }
+  }
+
+  out
+}
+
+pub fn intersection(a: [Range], b: [Range]) -> List<Range> {
+  var out = List<Range>(), i = 0, j = 0
+  while i < a.size and j < b.size {
+    first = if a[i].first < b[j].first { b[j].first } else { a[i].first }
+    last = if a[i].last < b[j].last { a[i].last } else { b[j].last }
+    if first <= last { out.push(Range { first, last }) }
+    if a[i].last < b[j].last { i += 1 } else { j += 1 }
+  }
+
+  out
+}
+
+// Returns the addresses from 0 to `top` that are in none of the ranges.
+pub fn complement(ranges: [Range], top: Address) -> List<Range> {
+  var out = List<Range>(), first = u128.zero
+  for range in ranges {
+    if first < range.first { out.push(Range { first, last: minus(range.first, one) }) }
+    if range.last == top { return out }
+    first = plus(range.last, one)
+  }
+
+  out.push(Range { first, last: top })
+  out
 }

@@ -1,7 +1,7 @@
 // A plain model of a set: a list with a Bool for each address of a small space.
 
 import prefixset { Prefix, PrefixSet, Range }
-import u128 { wrap }
+import u128 { U128, wrap }
 
 pub const small_width = 6
 pub const small_size = 64
@@ -36,4 +36,23 @@ pub fn from_members(width: prefixset.Width, members: [Bool]) -> PrefixSet {
   }
 
   PrefixSet.of_prefixes(width, singles)
+}
+
+// Reads a number's bits as a model, so that counting up tries every set.
+pub fn bits(pattern: Int, size: Size) -> List<Bool> {
+  List.filled_by(size, at => ((pattern >> at) & 1) == 1)
+}
+
+// A 128-bit space is too large for a list of Bools. Its model is the ends of some ranges, with each
+// pair in either order.
+pub fn wide_has(ends: [(U128, U128)], at: U128) -> Bool {
+  ends.any(((a, b)) => (a <= at and at <= b) or (b <= at and at <= a))
+}
+
+pub fn wide_set(ends: [(U128, U128)]) -> PrefixSet {
+  PrefixSet.of_ranges(128, ends.map(((a, b)) => if a <= b {
+    Range.new(a, b)
+  } else {
+    Range.new(b, a)
+  }))
 }

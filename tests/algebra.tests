@@ -1,0 +1,67 @@
+import prefixset { PrefixSet, Range, Width }
+import u128 { U128, wrap }
+import ./model { Run, from_members, model_of, set_of, small_width }
+
+// Each answer is compared as a whole set, so it has to be in the one form that equal sets share.
+fn expect_model_answers(width: Width, a: [Bool], b: [Bool]) {
+  (x, y) = (from_members(width, a), from_members(width, b))
+  expect x.union(y) == combined(width, at => a[at] or b[at])
+  expect x.intersection(y) == combined(width, at => a[at] and b[at])
+  expect x.difference(y) == combined(width, at => a[at] and not b[at])
+  expect x.symmetric_difference(y) == combined(width, at => a[at] != b[at])
+  expect x.complement() == combined(width, at => not a[at])
+  expect x.is_subset_of(y) == not List.filled_by(a.size, at => a[at] and not b[at]).has(true)
+  expect x.overlaps(y) == List.filled_by(a.size, at => a[at] and b[at]).has(true)
+}
+
+fn combined(width: Width, is_member: fn(Int) -> Bool) -> PrefixSet {
+  from_members(width, List.filled_by(1 << width, at => is_member(at)))
+}
+
+test "the algebra agrees with the model" (a: List<Run>, b: List<Run>) {
+  expect_model_answers(small_width, model_of(a), model_of(b))
+}
+
+test "the algebra agrees with the model on every pair of sets of up to 2 bits" {
+  width = Width(each(0..=2))
+  size = 1 << width
+  for a in 0..1 << size {
+    for b in 0..1 << size {
+      expect_model_answers(width, model.bits(a, size), model.bits(b, size))
+    }
+  }
+}
+
+test "the algebra is right at the edges of 128-bit ranges" (
+  a: List<(U128, U128)>,
+  b: List<(U128, U128)>,
+) {
+  (x, y) = (model.wide_set(a), model.wide_set(b))
+  for (p, q) in a + b {
+    for edge in [p, q, u128.zero, u128.max_value] {
+      for at in [edge.wrapping_sub(wrap(1)), edge, edge.wrapping_add(wrap(1))] {
+        (in_a, in_b) = (model.wide_has(a, at), model.wide_has(b, at))
+        expect x.union(y).has(at) == (in_a or in_b)
+        expect x.intersection(y).has(at) == (in_a and in_b)
+        expect x.difference(y).has(at) == (in_a and not in_b)
+        expect x.complement().has(at) == not in_a
+      }
+    }
+  }
+}
+
+test "the empty set and the full one are each other's complement" {
+  width = Width(each(0..=128))
+  expect PrefixSet.empty(width).complement() == PrefixSet.full(width)
+  expect PrefixSet.full(width).complement() == PrefixSet.empty(width)
+}
+
+test "sets of different widths aren't combined" {
+  (v4, v6) = (PrefixSet.full(32), PrefixSet.empty(128))
+  expect v4.union(v6) fails :mixed_widths(32, 128)
+  expect v4.intersection(v6) fails :mixed_widths(32, 128)
+  expect v4.difference(v6) fails :mixed_widths(32, 128)
+  expect v4.symmetric_difference(v6) fails :mixed_widths(32, 128)
+  expect v4.is_subset_of(v6) fails :mixed_widths(32, 128)
+  expect v4.overlaps(v6) fails :mixed_widths(32, 128)
+}
