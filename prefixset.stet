@@ -2,6 +2,7 @@
 
 pub module
 
+import big { Nat }
 import u128
 import ./address { highest }
 import ./prefix
@@ -52,6 +53,9 @@ pub fn PrefixSet.is_empty(self) -> Bool { @ranges.is_empty() }
 
 // Says whether an address is in the set. One that's too wide for the set is not in it.
 pub fn PrefixSet.has(self, address: Address) -> Bool { ranges.find(@ranges, address) is not none }
+
+// Returns the number of addresses in the set, which can be as many as 2^128.
+pub fn PrefixSet.count(self) -> Nat { ranges.count(@ranges) }
 
 // Returns the addresses that are in either set.
 pub fn PrefixSet.union(self, other: PrefixSet) -> PrefixSet fails Problem {

@@ -3,6 +3,7 @@
 // A list is *canonical* if its ranges ascend, with a gap between each and the next. A set has just
 // one canonical list.
 
+import big { Nat }
 import u128
 import ./address { Address, minus, one, plus }
 import ./problem { Problem }
@@ -80,4 +81,12 @@ pub fn complement(ranges: [Range], top: Address) -> List<Range> {
 
   out.push(Range { first, last: top })
   out
+}
+
+// Counts the addresses of a canonical list. The whole of a 128-bit space is too many for a U128.
+pub fn count(ranges: [Range]) -> Nat {
+  // Leaving out one address of each range keeps the running total within 128 bits.
+  var total = u128.zero
+  for range in ranges { total = plus(total, minus(range.last, range.first)) }
+  Nat.from_limbs([total.low, total.high]).add(Nat.from_u64(u64(ranges.size)))
 }
