@@ -1,6 +1,6 @@
 // A prefix, and the aligned block of addresses that it stands for.
 
-import ./address { Address, Width, highest, plus }
+import ./address { Address, Width, highest, one, plus }
 import ./problem { Problem }
 import ./ranges { Range }
 
@@ -39,3 +39,19 @@ pub fn Prefix.last(self) -> Address { plus(@first, highest(@width - @length)) }
 pub fn Prefix.has(self, address: Address) -> Bool { @first <= address and address <= @last() }
 
 pub fn Prefix.range(self) -> Range { Range { first: @first, last: @last() } }
+
+// Returns the smallest block that holds a range. Unless the range is a single address, it starts in
+// the block's lower half and ends in its upper half.
+internal fn Prefix.around(width: Width, range: Range) -> Prefix {
+  free_bits = range.first.bit_xor(range.last).bit_width()
+  Prefix {
+    width,
+    first: range.first.bit_and(highest(free_bits).bit_not()),
+    length: width - free_bits,
+  }
+}
+
+// Returns the first address of the block's upper half.
+internal fn Prefix.middle(self) -> Address {
+  plus(plus(@first, highest(@width - @length - 1)), one)
+}

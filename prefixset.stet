@@ -5,6 +5,7 @@ pub module
 import big { Nat }
 import u128
 import ./address { highest }
+import ./blocks
 import ./prefix
 import ./problem
 import ./ranges
@@ -56,6 +57,10 @@ pub fn PrefixSet.has(self, address: Address) -> Bool { ranges.find(@ranges, addr
 
 // Returns the number of addresses in the set, which can be as many as 2^128.
 pub fn PrefixSet.count(self) -> Nat { ranges.count(@ranges) }
+
+// Lists the set as the fewest blocks, in ascending order. They never overlap, and equal sets list
+// the same ones.
+pub fn PrefixSet.blocks(self) -> List<Prefix> { blocks.list(@width, @ranges) }
 
 // Returns the addresses that are in either set.
 pub fn PrefixSet.union(self, other: PrefixSet) -> PrefixSet fails Problem {
