@@ -34,7 +34,7 @@ pub fn Prefix.containing(width: Width, address: Address, length: Int) -> Prefix 
 }
 
 // Returns the block's highest address.
-pub fn Prefix.last(self) -> Address { plus(@first, highest(@width - @length)) }
+pub fn Prefix.last(self) -> Address { plus(@first, @span()) }
 
 pub fn Prefix.has(self, address: Address) -> Bool { @first <= address and address <= @last() }
 
@@ -55,3 +55,6 @@ internal fn Prefix.around(width: Width, range: Range) -> Prefix {
 internal fn Prefix.middle(self) -> Address {
   plus(plus(@first, highest(@width - @length - 1)), one)
 }
+
+// Returns the number of the block's addresses that follow its first, which always fits in a U128.
+internal fn Prefix.span(self) -> Address { highest(@width - @length) }

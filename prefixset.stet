@@ -6,6 +6,7 @@ import big { Nat }
 import u128
 import ./address { highest }
 import ./blocks
+import ./cover
 import ./prefix
 import ./problem
 import ./ranges
@@ -97,4 +98,18 @@ pub fn PrefixSet.is_subset_of(self, other: PrefixSet) -> Bool fails Problem {
 // Says whether some address is in both sets.
 pub fn PrefixSet.overlaps(self, other: PrefixSet) -> Bool fails Problem {
   not @intersection(other).is_empty()
+}
+
+// Some blocks that hold all of a set, in ascending order and never overlapping. `added` is the
+// number of their addresses that aren't in the set.
+pub data Cover { blocks: List<Prefix>, added: Nat }
+
+// Covers the set with at most `limit` blocks, adding as few addresses as any such cover could. It
+// fails if the limit is negative, or is 0 and the set isn't empty.
+//
+// For a set of n blocks, the time grows as n times the smaller of `limit` and `n - limit`.
+pub fn PrefixSet.cover(self, limit: Int) -> Cover fails Problem {
+  if limit < 0 or (limit == 0 and not @is_empty()) { fail :limit_too_low(limit) }
+  chosen = cover.tightest(@blocks(), limit)
+  Cover { blocks: chosen, added: PrefixSet.of_prefixes(@width, chosen).difference(self).count() }
 }

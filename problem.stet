@@ -7,6 +7,7 @@ pub type Problem =
   | misaligned(Address, Width)
   | backwards(Address, Address)
   | mixed_widths(Width, Width)
+  | limit_too_low(Int)
 
 pub Problem is Shown {
   fn text(self) -> Text {
@@ -17,6 +18,7 @@ pub Problem is Shown {
         "the address {address} has bits set after a prefix of length {length}"
       :backwards(first, last) => "a range starts at {first}, which is after its end at {last}"
       :mixed_widths(expected, found) => "expected a width of {expected} bits, but found {found}"
+      :limit_too_low(limit) => "the set can't be covered by {limit} blocks"
     }
   }
 }
