@@ -1,0 +1,58 @@
+// Times the package on sets of scattered addresses, and checks that its answers fit together.
+
+import prefixset { Prefix, PrefixSet, Width }
+import random
+import u128 { U128 }
+
+fn scattered(width: Width, count: Size, seed: u64) -> List<Prefix> {
+  var rng = random.new(seed)
+  List.filled_by(count, _ => {
+    address = U128 { high: rng.next(), low: rng.next() }.shr(128 - width)
+    Prefix.containing(width, address, width - rng.below(5))
+  })
+}
+
+fn timed<T, E>(job: Str, work: fn() -> T fails E) -> T fails E {
+  start = Clock.monotonic()
+  answer = work()
+  Console.print("  {job}: {(Clock.monotonic() - start).ms()} ms")
+  answer
+}
+
+fn check(is_right: Bool, rule: Str) {
+  if not is_right { panic("wrong: {rule}") }
+}
+
+fn time_algebra(width: Width, count: Size) {
+  Console.print("{count} prefixes of {width} bits")
+  parts = scattered(width, count, 1)
+  a = timed("build", () => PrefixSet.of_prefixes(width, parts))
+  b = PrefixSet.of_prefixes(width, scattered(width, count, 2))
+  either = timed("union", () => a.union(b))
+  both = timed("intersection", () => a.intersection(b))
+  only_a = timed("difference", () => a.difference(b))
+  found = timed("look up each", () => parts.count(part => a.has(part.last())))
+  blocks = timed("blocks", () => a.blocks())
+  check(either.count().add(both.count()) == a.count().add(b.count()), "the union's count")
+  check(only_a.union(both) == a, "the difference")
+  check(found == count, "the lookups")
+  check(PrefixSet.of_prefixes(width, blocks) == a, "the blocks")
+}
+
+fn time_cover(width: Width, count: Size, limit: Size) {
+  set = PrefixSet.of_prefixes(width, scattered(width, count, 3))
+  Console.print("{set.blocks().size} blocks of {width} bits")
+  cover = timed("cover with {limit}", () => set.cover(limit))
+  covered = PrefixSet.of_prefixes(width, cover.blocks)
+  check(cover.blocks.size <= limit and set.is_subset_of(covered), "the cover")
+  check(set.count().add(cover.added) == covered.count(), "the added addresses")
+}
+
+fn main() {
+  time_algebra(32, 1_000_000)
+  time_algebra(128, 1_000_000)
+  time_cover(32, 1_000_000, 100)
+  time_cover(128, 100_000, 1_000)
+  time_cover(128, 100_000, 99_000)
+  time_cover(32, 20_000, 10_000)
+}
