@@ -1,0 +1,14 @@
+import system { FakeLog, FakeStdout }
+
+test "the demo lists its blocks, and warns of the cover that blocks a partner" {
+  var stdout = FakeStdout.new()
+  code = with Console = edit stdout, Log = FakeLog.new() { main() }
+  expect code == 0
+  lines = stdout.out.utf8_lossy().lines().map(line => "{line}")
+  expect lines[0].starts_with("116 addresses: 192.0.2.0/26 192.0.2.64/27 198.51.100.3/32 ")
+  expect lines[2..] == [
+    "4 rules add 4: 192.0.2.0/26 192.0.2.64/27 198.51.100.0/28 203.0.113.8/29",
+    "3 rules add 36: 192.0.2.0/25 198.51.100.0/28 203.0.113.8/29",
+    "  That would block a partner.",
+  ]
+}
