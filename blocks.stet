@@ -20,7 +20,7 @@ fn add_blocks(edit out: List<Prefix>, width: Width, range: Range) {
     return
   }
 
-  middle = hull.middle()
+  middle = hull.upper_first()
   add_blocks(edit out, width, Range { first: range.first, last: minus(middle, one) })
   add_blocks(edit out, width, Range { first: middle, last: range.last })
 }

@@ -54,7 +54,7 @@ fn Plan.of(blocks: [Prefix], budget: Budget) -> Plan {
 
   hull =
     Prefix.around(first.width, Range { first: first.first, last: blocks[blocks.size - 1].last() })
-  middle = hull.middle()
+  middle = hull.upper_first()
   cut = blocks.partition_point(block => block.first < middle)
   halves = Halves { lower: Plan.of(blocks[..cut], budget), upper: Plan.of(blocks[cut..], budget) }
 

@@ -1,6 +1,10 @@
 // A prefix, and the aligned block of addresses that it stands for.
 
-import ./address { Address, Width, highest, one, plus }
+part proofs/prefix
+
+import ./address {
+  Address, Width, agree_above, differing_bits, highest, is_aligned, one, plus, round_down,
+}
 import ./problem { Problem }
 import ./ranges { Range }
 
@@ -9,7 +13,8 @@ pub type Prefix {
   pub readonly width: Width,
   pub readonly first: Address,
   pub readonly length: Width,
-}
+} where length <= width
+  claim is_aligned(@start(), @free_bits()) and @end() <= 1 << @width
 
 pub Prefix is Equal
 
@@ -21,40 +26,100 @@ pub Prefix is Shown {
 // Returns the block that starts at `first`. A bit that's set after the prefix is refused, since
 // it's often a typing mistake, and dropping it would silently admit other addresses.
 pub fn Prefix.new(width: Width, first: Address, length: Int) -> Prefix fails Problem {
+  claim succeeds
+    == (0 <= length <= width
+      and first.value() < 1 << width
+      and is_aligned(first.value(), width - length))
+  claim if succeeds {
+    result.width == width and result.first == first and result.length == length
+  }
+
   block = Prefix.containing(width, first, length)
+  prove if is_aligned(first.value(), width - length) { block.first == first } by {
+    address.blocks_nest(block.start(), width - length, first.value(), width - length)
+  }
+
   if block.first != first { fail :misaligned(first, block.length) }
   block
 }
 
 // Returns the block of this length that holds an address.
-pub fn Prefix.containing(width: Width, address: Address, length: Int) -> Prefix fails Problem {
+pub fn Prefix.containing(width: Width, member: Address, length: Int) -> Prefix fails Problem {
+  claim succeeds == (0 <= length <= width and member.value() < 1 << width)
+  claim if succeeds {
+    result.width == width and result.length == length and result.holds(member.value())
+  }
+
   if length < 0 or length > width { fail :bad_length(length, width) }
-  if address > highest(width) { fail :too_wide(address, width) }
-  Prefix { width, first: address.bit_and(highest(width - length).bit_not()), length }
+  if member > highest(width) { fail :too_wide(member, width) }
+  first = round_down(member, width - length)
+  proof address.blocks_nest(first.value(), width - length, 0, width)
+  Prefix { width, first, length }
 }
 
 // Returns the block's highest address.
-pub fn Prefix.last(self) -> Address { plus(@first, @span()) }
+pub fn Prefix.last(self) -> Address {
+  claim result.value() == @end() - 1
 
-pub fn Prefix.has(self, address: Address) -> Bool { @first <= address and address <= @last() }
+  plus(@first, @span())
+}
 
-pub fn Prefix.range(self) -> Range { Range { first: @first, last: @last() } }
+pub fn Prefix.has(self, member: Address) -> Bool {
+  claim result == @holds(member.value())
+  claim result == agree_above(@start(), member.value(), @free_bits())
 
-// Returns the smallest block that holds a range. Unless the range is a single address, it starts in
-// the block's lower half and ends in its upper half.
+  proof address.block_is_prefix(@start(), @free_bits(), member.value())
+  @first <= member and member <= @last()
+}
+
+pub fn Prefix.range(self) -> Range {
+  claim result.first.value() == @start() and result.last.value() == @end() - 1
+
+  Range { first: @first, last: @last() }
+}
+
+// Returns the smallest block that holds a range.
 internal fn Prefix.around(width: Width, range: Range) -> Prefix {
-  free_bits = range.first.bit_xor(range.last).bit_width()
-  Prefix {
-    width,
-    first: range.first.bit_and(highest(free_bits).bit_not()),
-    length: width - free_bits,
-  }
+  require range.last <= highest(width)
+  claim result.width == width and result.is_around(range.first.value(), range.last.value())
+
+  bits = differing_bits(range.first, range.last)
+  first = round_down(range.first, bits)
+  proof smallest_block(width, range.first.value(), range.last.value(), first.value(), bits)
+  Prefix { width, first, length: width - bits }
 }
 
 // Returns the first address of the block's upper half.
-internal fn Prefix.middle(self) -> Address {
+internal fn Prefix.upper_first(self) -> Address {
+  require @length < @width
+  claim result.value() == @middle()
+
   plus(plus(@first, highest(@width - @length - 1)), one)
 }
 
 // Returns the number of the block's addresses that follow its first, which always fits in a U128.
-internal fn Prefix.span(self) -> Address { highest(@width - @length) }
+internal fn Prefix.span(self) -> Address {
+  claim result.value() == @size() - 1
+
+  highest(@width - @length)
+}
+
+// Claims treat an address as a whole number, and a block as the numbers in `start()..end()`.
+
+pub spec fn Prefix.free_bits(self) -> Int { @width - @length }
+pub spec fn Prefix.size(self) -> Int { 1 << @free_bits() }
+pub spec fn Prefix.start(self) -> Int { @first.value() }
+pub spec fn Prefix.middle(self) -> Int { @start() + @size() / 2 }
+pub spec fn Prefix.end(self) -> Int { @start() + @size() }
+pub spec fn Prefix.holds(self, x: Int) -> Bool { @start() <= x < @end() }
+
+// Whether any of the blocks holds an address.
+pub spec fn holds(blocks: [Prefix], x: Int) -> Bool {
+  any block in blocks { block.holds(x) }
+}
+
+// Whether this is the smallest block that holds two addresses: it's a single address, or it has one
+// of them in each half.
+internal spec fn Prefix.is_around(self, first: Int, last: Int) -> Bool {
+  @start() <= first <= last < @end() and (@size() == 1 or first < @middle() <= last)
+}

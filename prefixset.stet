@@ -20,18 +20,33 @@ pub type Problem = problem.Problem
 // A set of addresses of `width` bits. `ranges` is the fewest ranges that hold it, in ascending
 // order.
 pub type PrefixSet { pub readonly width: Width, pub readonly ranges: List<Range> }
+  claim ranges.is_canonical(@ranges)
+  claim every x in 0..1 << 128 {
+    if ranges.holds(@ranges, x) { x < 1 << @width }
+  }
 
 // Two sets are equal if they have the same width and the same addresses.
 pub PrefixSet is Equal
 
-pub fn PrefixSet.empty(width: Width) -> PrefixSet { PrefixSet { width, ranges: [] } }
+pub fn PrefixSet.empty(width: Width) -> PrefixSet {
+  claim result.width == width and every x in 0..1 << 128 { not result.holds(x) }
+
+  PrefixSet { width, ranges: [] }
+}
 
 pub fn PrefixSet.full(width: Width) -> PrefixSet {
+  claim result.width == width and every x in 0..1 << 128 { result.holds(x) == (x < 1 << width) }
+
   PrefixSet { width, ranges: [Range { first: u128.zero, last: highest(width) }] }
 }
 
 // Returns the addresses that are in any of the ranges, which may overlap and be in any order.
 pub fn PrefixSet.of_ranges(width: Width, parts: [Range]) -> PrefixSet fails Problem {
+  claim succeeds == every part in parts { part.end() <= 1 << width }
+  claim if succeeds {
+    result.width == width and every x in 0..1 << 128 { result.holds(x) == ranges.holds(parts, x) }
+  }
+
   top = highest(width)
   for part in parts {
     if part.last > top { fail :too_wide(part.last, width) }
@@ -42,6 +57,11 @@ pub fn PrefixSet.of_ranges(width: Width, parts: [Range]) -> PrefixSet fails Prob
 
 // Returns the addresses that are in any of the blocks, which may overlap and be in any order.
 pub fn PrefixSet.of_prefixes(width: Width, parts: [Prefix]) -> PrefixSet fails Problem {
+  claim succeeds == every part in parts { part.width == width }
+  claim if succeeds {
+    result.width == width and every x in 0..1 << 128 { result.holds(x) == prefix.holds(parts, x) }
+  }
+
   for part in parts { check_same_width(width, part.width) }
   PrefixSet { width, ranges: ranges.canonical(parts.map(part => part.range())) }
 }
@@ -51,52 +71,104 @@ fn check_same_width(expected: Width, found: Width) fails Problem {
   if found != expected { fail :mixed_widths(expected, found) }
 }
 
-pub fn PrefixSet.is_empty(self) -> Bool { @ranges.is_empty() }
+pub fn PrefixSet.is_empty(self) -> Bool {
+  claim result == every x in 0..1 << 128 { not @holds(x) }
+
+  prove @ranges.size == 0 or @holds(@ranges[0].start())
+  @ranges.is_empty()
+}
 
 // Says whether an address is in the set. One that's too wide for the set is not in it.
-pub fn PrefixSet.has(self, address: Address) -> Bool { ranges.find(@ranges, address) is not none }
+pub fn PrefixSet.has(self, member: Address) -> Bool {
+  claim result == @holds(member.value())
+
+  ranges.has(@ranges, member)
+}
 
 // Returns the number of addresses in the set, which can be as many as 2^128.
 pub fn PrefixSet.count(self) -> Nat { ranges.count(@ranges) }
 
 // Lists the set as the fewest blocks, in ascending order. They never overlap, and equal sets list
 // the same ones.
-pub fn PrefixSet.blocks(self) -> List<Prefix> { blocks.list(@width, @ranges) }
+pub fn PrefixSet.blocks(self) -> List<Prefix> {
+  prove every range in @ranges { @holds(range.last.value()) }
+  blocks.list(@width, @ranges)
+}
 
 // Returns the addresses that are in either set.
 pub fn PrefixSet.union(self, other: PrefixSet) -> PrefixSet fails Problem {
+  claim succeeds == (@width == other.width)
+  claim if succeeds {
+    result.width == @width
+      and every x in 0..1 << 128 { result.holds(x) == (@holds(x) or other.holds(x)) }
+  }
+
   check_same_width(@width, other.width)
   PrefixSet { width: @width, ranges: ranges.union(@ranges, other.ranges) }
 }
 
 // Returns the addresses that are in both sets.
 pub fn PrefixSet.intersection(self, other: PrefixSet) -> PrefixSet fails Problem {
+  claim succeeds == (@width == other.width)
+  claim if succeeds {
+    result.width == @width
+      and every x in 0..1 << 128 { result.holds(x) == (@holds(x) and other.holds(x)) }
+  }
+
   check_same_width(@width, other.width)
   PrefixSet { width: @width, ranges: ranges.intersection(@ranges, other.ranges) }
 }
 
 // Returns the addresses of this width that aren't in the set.
 pub fn PrefixSet.complement(self) -> PrefixSet {
+  claim result.width == @width
+  claim every x in 0..1 << 128 { result.holds(x) == (x < 1 << @width and not @holds(x)) }
+
+  prove every range in @ranges { @holds(range.last.value()) }
   PrefixSet { width: @width, ranges: ranges.complement(@ranges, highest(@width)) }
 }
 
 // Returns the addresses that are in this set and not in the other.
 pub fn PrefixSet.difference(self, other: PrefixSet) -> PrefixSet fails Problem {
+  claim succeeds == (@width == other.width)
+  claim if succeeds {
+    result.width == @width
+      and every x in 0..1 << 128 { result.holds(x) == (@holds(x) and not other.holds(x)) }
+  }
+
   @intersection(other.complement())
 }
 
 // Returns the addresses that are in just one of the sets.
 pub fn PrefixSet.symmetric_difference(self, other: PrefixSet) -> PrefixSet fails Problem {
+  claim succeeds == (@width == other.width)
+  claim if succeeds {
+    result.width == @width
+      and every x in 0..1 << 128 { result.holds(x) == (@holds(x) != other.holds(x)) }
+  }
+
   @union(other).difference(@intersection(other))
 }
 
 // Says whether every address of this set is in the other.
 pub fn PrefixSet.is_subset_of(self, other: PrefixSet) -> Bool fails Problem {
+  claim succeeds == (@width == other.width)
+  claim if succeeds {
+    result == every x in 0..1 << 128 {
+      if @holds(x) { other.holds(x) }
+    }
+  }
+
   @difference(other).is_empty()
 }
 
 // Says whether some address is in both sets.
 pub fn PrefixSet.overlaps(self, other: PrefixSet) -> Bool fails Problem {
+  claim succeeds == (@width == other.width)
+  claim if succeeds {
+    result == any x in 0..1 << 128 { @holds(x) and other.holds(x) }
+  }
+
   not @intersection(other).is_empty()
 }
 
@@ -113,3 +185,6 @@ pub fn PrefixSet.cover(self, limit: Int) -> Cover fails Problem {
   chosen = cover.tightest(@blocks(), limit)
   Cover { blocks: chosen, added: PrefixSet.of_prefixes(@width, chosen).difference(self).count() }
 }
+
+// Claims treat an address as a whole number. This is `has` for such a number.
+pub spec fn PrefixSet.holds(self, x: Int) -> Bool { ranges.holds(@ranges, x) }

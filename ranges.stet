@@ -1,7 +1,4 @@
 // Sets of addresses as lists of ranges.
-//
-// A list is *canonical* if its ranges ascend, with a gap between each and the next. A set has just
-// one canonical list.
 
 import big { Nat }
 import u128
@@ -12,20 +9,37 @@ import ./problem { Problem }
 pub data Range { first: Address, last: Address } where first <= last
 
 pub fn Range.new(first: Address, last: Address) -> Range fails Problem {
+  claim succeeds == (first <= last)
+  claim if succeeds { result.first == first and result.last == last }
+
   if first > last { fail :backwards(first, last) }
   Range { first, last }
 }
 
 // Returns the canonical list for ranges that are in any order, and may overlap.
 pub fn canonical(take ranges: List<Range>) -> List<Range> {
+  claim is_canonical(result)
+  claim every x in 0..1 << 128 { holds(result, x) == holds(old ranges, x) }
+
   var sorted = ranges, out = List<Range>()
   sorted.sort_with((a, b) => a.first < b.first)
-  for range in sorted { append(edit out, range) }
+  for at, range in sorted {
+    invariant is_canonical(out)
+    invariant every k in at..sorted.size { can_append(out, sorted[k]) }
+    invariant every x in 0..1 << 128 { holds(out, x) == holds(sorted[..at], x) }
+
+    append(edit out, range)
+  }
+
   out
 }
 
 // Adds a range that starts no earlier than the others, joining it to the last one if they touch.
 fn append(edit out: List<Range>, range: Range) {
+  proved require is_canonical(out) and can_append(out, range)
+  claim is_canonical(out) and can_append(out, range)
+  claim every x in 0..1 << 128 { holds(out, x) == (holds(old out, x) or range.holds(x)) }
+
   if out.last() is some(top) and (range.first <= top.last or minus(range.first, top.last) == one) {
     if range.last > top.last {
       out[out.size - 1] = Range { first: top.first, last: range.last }
@@ -35,17 +49,25 @@ fn append(edit out: List<Range>, range: Range) {
   }
 }
 
-// Returns the range of a canonical list that holds an address.
-pub fn find(ranges: [Range], address: Address) -> Range? {
-  range = try ranges.get(ranges.partition_point(range => range.last < address))
-  if range.first <= address { range } else { none }
+pub fn has(ranges: [Range], address: Address) -> Bool {
+  proved require is_canonical(ranges)
+  claim result == holds(ranges, address.value())
+
+  ranges.get(ranges.partition_point(range => range.last < address)) is some(range)
+    and range.first <= address
 }
 
-// The functions below take canonical lists, and return one.
-
 pub fn union(a: [Range], b: [Range]) -> List<Range> {
+  proved require is_canonical(a) and is_canonical(b)
+  claim is_canonical(result)
+  claim every x in 0..1 << 128 { holds(result, x) == (holds(a, x) or holds(b, x)) }
+
   var out = List<Range>(), i = 0, j = 0
   while i < a.size or j < b.size {
+    invariant 0 <= i <= a.size and 0 <= j <= b.size and is_canonical(out)
+    invariant (i == a.size or can_append(out, a[i])) and (j == b.size or can_append(out, b[j]))
+    invariant every x in 0..1 << 128 { holds(out, x) == (holds(a[..i], x) or holds(b[..j], x)) }
+
     if j == b.size or (i < a.size and a[i].first <= b[j].first) {
       append(edit out, a[i])
       i += 1
@@ -59,8 +81,20 @@ pub fn union(a: [Range], b: [Range]) -> List<Range> {
 }
 
 pub fn intersection(a: [Range], b: [Range]) -> List<Range> {
+  proved require is_canonical(a) and is_canonical(b)
+  claim is_canonical(result)
+  claim every x in 0..1 << 128 { holds(result, x) == (holds(a, x) and holds(b, x)) }
+
   var out = List<Range>(), i = 0, j = 0
   while i < a.size and j < b.size {
+    invariant 0 <= i <= a.size and 0 <= j <= b.size and is_canonical(out)
+    invariant i == a.size
+      or j == b.size
+      or every range in out { range.end() < max(a[i].start(), b[j].start()) }
+    invariant every x in 0..1 << 128 {
+      (holds(a, x) and holds(b, x)) == (holds(out, x) or (holds(a[i..], x) and holds(b[j..], x)))
+    }
+
     first = if a[i].first < b[j].first { b[j].first } else { a[i].first }
     last = if a[i].last < b[j].last { a[i].last } else { b[j].last }
     if first <= last { out.push(Range { first, last }) }
@@ -72,8 +106,20 @@ pub fn intersection(a: [Range], b: [Range]) -> List<Range> {
 
 // Returns the addresses from 0 to `top` that are in none of the ranges.
 pub fn complement(ranges: [Range], top: Address) -> List<Range> {
+  proved require is_canonical(ranges) and every range in ranges { range.last <= top }
+  claim is_canonical(result)
+  claim every x in 0..1 << 128 {
+    holds(result, x) == (x <= top.value() and not holds(ranges, x))
+  }
+
   var out = List<Range>(), first = u128.zero
-  for range in ranges {
+  for at, range in ranges {
+    invariant first.value() == if at == 0 { 0 } else { ranges[at - 1].end() }
+    invariant first <= top and is_canonical(out) and every gap in out { gap.end() < first.value() }
+    invariant every x in 0..1 << 128 {
+      holds(out, x) == (x < first.value() and not holds(ranges, x))
+    }
+
     if first < range.first { out.push(Range { first, last: minus(range.first, one) }) }
     if range.last == top { return out }
     first = plus(range.last, one)
@@ -83,10 +129,31 @@ pub fn complement(ranges: [Range], top: Address) -> List<Range> {
   out
 }
 
-// Counts the addresses of a canonical list. The whole of a 128-bit space is too many for a U128.
+// Counts the addresses. The whole of a 128-bit space is too many for a U128.
 pub fn count(ranges: [Range]) -> Nat {
   // Leaving out one address of each range keeps the running total within 128 bits.
   var total = u128.zero
   for range in ranges { total = plus(total, minus(range.last, range.first)) }
   Nat.from_limbs([total.low, total.high]).add(Nat.from_u64(u64(ranges.size)))
+}
+
+// Claims treat an address as a whole number, and a range as the numbers in `start()..end()`.
+
+pub spec fn Range.start(self) -> Int { @first.value() }
+pub spec fn Range.end(self) -> Int { @last.value() + 1 }
+pub spec fn Range.holds(self, x: Int) -> Bool { @start() <= x < @end() }
+
+pub spec fn holds(ranges: [Range], x: Int) -> Bool {
+  any range in ranges { range.holds(x) }
+}
+
+// The ranges ascend, with a gap between each and the next. A set has just one such list.
+pub spec fn is_canonical(ranges: [Range]) -> Bool {
+  every j in 0..ranges.size {
+    every i in 0..j { ranges[i].end() < ranges[j].start() }
+  }
+}
+
+spec fn can_append(out: [Range], range: Range) -> Bool {
+  out.size == 0 or out[out.size - 1].start() <= range.start()
 }

@@ -1,0 +1,25 @@
+// How two blocks can lie.
+
+part of prefix
+
+proof fn smallest_block(width: Int, first: Int, last: Int, start: Int, bits: Int) {
+  require 0 <= width, 0 <= first <= last < 1 << width
+  require is_aligned(start, bits), start <= first < start + (1 << bits)
+  require agree_above(first, last, bits), bits == 0 or not agree_above(first, last, bits - 1)
+  claim bits <= width and last < start + (1 << bits) <= 1 << width
+  claim bits == 0 or first < start + (1 << bits) / 2 <= last
+
+  address.block_is_prefix(start, bits, first)
+  address.block_is_prefix(start, bits, last)
+  if bits > 0 {
+    address.halves_are_aligned(start, bits)
+    middle = start + (1 << (bits - 1))
+    address.block_is_prefix(start, bits - 1, first)
+    address.block_is_prefix(start, bits - 1, last)
+    address.block_is_prefix(middle, bits - 1, first)
+    address.block_is_prefix(middle, bits - 1, last)
+  }
+
+  prove bits <= width
+  address.blocks_nest(start, bits, 0, width)
+}
