@@ -6,6 +6,7 @@ import big { Nat }
 import u128
 import ./address { highest }
 import ./blocks
+import ./counting { count_in }
 import ./cover
 import ./prefix
 import ./problem
@@ -86,7 +87,11 @@ pub fn PrefixSet.has(self, member: Address) -> Bool {
 }
 
 // Returns the number of addresses in the set, which can be as many as 2^128.
-pub fn PrefixSet.count(self) -> Nat { ranges.count(@ranges) }
+pub fn PrefixSet.count(self) -> Nat {
+  claim result.value() == count_in(0, 1 << 128, x => @holds(x))
+
+  ranges.count(@ranges)
+}
 
 // Lists the set as the fewest blocks, in ascending order. They never overlap, and equal sets list
 // the same ones.

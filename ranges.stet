@@ -2,7 +2,11 @@
 
 import big { Nat }
 import u128
+
+part proofs/ranges
+
 import ./address { Address, minus, one, plus }
+import ./counting
 import ./problem { Problem }
 
 // The addresses from `first` to `last`. It includes both, so that it can reach the highest address.
@@ -114,7 +118,7 @@ pub fn complement(ranges: [Range], top: Address) -> List<Range> {
 
   var out = List<Range>(), first = u128.zero
   for at, range in ranges {
-    invariant first.value() == if at == 0 { 0 } else { ranges[at - 1].end() }
+    invariant first.value() == end_before(ranges, at)
     invariant first <= top and is_canonical(out) and every gap in out { gap.end() < first.value() }
     invariant every x in 0..1 << 128 {
       holds(out, x) == (x < first.value() and not holds(ranges, x))
@@ -131,9 +135,20 @@ pub fn complement(ranges: [Range], top: Address) -> List<Range> {
 
 // Counts the addresses. The whole of a 128-bit space is too many for a U128.
 pub fn count(ranges: [Range]) -> Nat {
+  proved require is_canonical(ranges)
+  claim result.value() == count_held(ranges, 0, 1 << 128)
+
   // Leaving out one address of each range keeps the running total within 128 bits.
   var total = u128.zero
-  for range in ranges { total = plus(total, minus(range.last, range.first)) }
+  for at, range in ranges {
+    invariant total.value() + at == count_held(ranges, 0, end_before(ranges, at))
+    invariant total.value() <= end_before(ranges, at)
+
+    proof count_next_range(ranges, at)
+    total = plus(total, minus(range.last, range.first))
+  }
+
+  proof count_after_ranges(ranges)
   Nat.from_limbs([total.low, total.high]).add(Nat.from_u64(u64(ranges.size)))
 }
 
@@ -156,4 +171,13 @@ pub spec fn is_canonical(ranges: [Range]) -> Bool {
 
 spec fn can_append(out: [Range], range: Range) -> Bool {
   out.size == 0 or out[out.size - 1].start() <= range.start()
+}
+
+// The number of addresses in `from..to` that the ranges hold.
+pub spec fn count_held(ranges: [Range], from: Int, to: Int) -> Int {
+  counting.count_in(from, to, x => holds(ranges, x))
+}
+
+spec fn end_before(ranges: [Range], at: Int) -> Int {
+  if 0 < at <= ranges.size { ranges[at - 1].end() } else { 0 }
 }

@@ -1,0 +1,18 @@
+// What claims mean by a number of addresses. None of this is compiled.
+
+// The number of addresses in `from..to` that pass a test.
+pub spec fn count_in(from: Int, to: Int, passes: fn(Int) -> Bool) -> Int {
+  range_list(from, to).count(passes)
+}
+
+pub proof fn count_splits(from: Int, middle: Int, to: Int, passes: fn(Int) -> Bool) {
+  require from <= middle <= to
+  claim count_in(from, to, passes) == count_in(from, middle, passes) + count_in(middle, to, passes)
+}
+
+pub proof fn count_is_bounded(from: Int, to: Int, passes: fn(Int) -> Bool) {
+  require from <= to
+  claim 0 <= count_in(from, to, passes) <= to - from
+  claim if every x in from..to { passes(x) } { count_in(from, to, passes) == to - from }
+  claim if every x in from..to { not passes(x) } { count_in(from, to, passes) == 0 }
+}

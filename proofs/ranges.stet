@@ -1,0 +1,27 @@
+// Facts about canonical lists of ranges.
+
+part of ranges
+
+proof fn count_next_range(ranges: [Range], at: Int) {
+  require is_canonical(ranges), 0 <= at < ranges.size
+
+  spec from = end_before(ranges, at)
+  spec range = ranges[at]
+  claim count_held(ranges, 0, range.end())
+    == count_held(ranges, 0, from) + range.end() - range.start()
+
+  counting.count_splits(0, from, range.end(), x => holds(ranges, x))
+  counting.count_splits(from, range.start(), range.end(), x => holds(ranges, x))
+  counting.count_is_bounded(from, range.start(), x => holds(ranges, x))
+  counting.count_is_bounded(range.start(), range.end(), x => holds(ranges, x))
+}
+
+proof fn count_after_ranges(ranges: [Range]) {
+  require is_canonical(ranges)
+
+  spec end = end_before(ranges, ranges.size)
+  claim count_held(ranges, 0, 1 << 128) == count_held(ranges, 0, end)
+
+  counting.count_splits(0, end, 1 << 128, x => holds(ranges, x))
+  counting.count_is_bounded(end, 1 << 128, x => holds(ranges, x))
+}
