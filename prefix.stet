@@ -112,10 +112,22 @@ pub spec fn Prefix.start(self) -> Int { @first.value() }
 pub spec fn Prefix.middle(self) -> Int { @start() + @size() / 2 }
 pub spec fn Prefix.end(self) -> Int { @start() + @size() }
 pub spec fn Prefix.holds(self, x: Int) -> Bool { @start() <= x < @end() }
+pub spec fn Prefix.crosses(self, x: Int) -> Bool { @start() < x < @end() }
+
+pub spec fn Prefix.encloses(self, other: Prefix) -> Bool {
+  @start() <= other.start() and other.end() <= @end()
+}
 
 // Whether any of the blocks holds an address.
 pub spec fn holds(blocks: [Prefix], x: Int) -> Bool {
   any block in blocks { block.holds(x) }
+}
+
+// Whether the blocks have this width, ascend, and never overlap.
+pub spec fn are_in_order(blocks: [Prefix], width: Int) -> Bool {
+  every j in 0..blocks.size {
+    blocks[j].width == width and every i in 0..j { blocks[i].end() <= blocks[j].start() }
+  }
 }
 
 // Whether this is the smallest block that holds two addresses: it's a single address, or it has one

@@ -96,8 +96,20 @@ pub fn PrefixSet.count(self) -> Nat {
 // Lists the set as the fewest blocks, in ascending order. They never overlap, and equal sets list
 // the same ones.
 pub fn PrefixSet.blocks(self) -> List<Prefix> {
+  claim prefix.are_in_order(result, @width) and @is_listed_by(result)
+  claim every rival: List<Prefix> {
+    if @is_listed_by(rival) { result.size <= rival.size }
+  }
+
   prove every range in @ranges { @holds(range.last.value()) }
-  blocks.list(@width, @ranges)
+  listed = blocks.list(@width, @ranges)
+  prove every rival: List<Prefix> {
+    if @is_listed_by(rival) { listed.size <= rival.size }
+  } by {
+    blocks.none_is_shorter(@ranges, @width, listed, rival)
+  }
+
+  listed
 }
 
 // Returns the addresses that are in either set.
@@ -193,3 +205,16 @@ pub fn PrefixSet.cover(self, limit: Int) -> Cover fails Problem {
 
 // Claims treat an address as a whole number. This is `has` for such a number.
 pub spec fn PrefixSet.holds(self, x: Int) -> Bool { ranges.holds(@ranges, x) }
+
+// Whether some blocks hold all of the set's addresses and no others.
+pub spec fn PrefixSet.is_listed_by(self, parts: [Prefix]) -> Bool {
+  every x in 0..1 << 128 { prefix.holds(parts, x) == @holds(x) }
+}
+
+// Sets with the same addresses are equal, and list the same blocks.
+pub proof fn same_addresses_same_blocks(a: PrefixSet, b: PrefixSet) {
+  require a.width == b.width, every x in 0..1 << 128 { a.holds(x) == b.holds(x) }
+  claim a == b and a.blocks() == b.blocks()
+
+  ranges.canonical_is_unique(a.ranges, b.ranges)
+}

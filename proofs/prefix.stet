@@ -23,3 +23,21 @@ proof fn smallest_block(width: Int, first: Int, last: Int, start: Int, bits: Int
   prove bits <= width
   address.blocks_nest(start, bits, 0, width)
 }
+
+// A block that has addresses of both halves of another has all of it.
+pub proof fn crossing_the_middle(hull: Prefix, other: Prefix) {
+  require hull.size() > 1
+  claim if other.crosses(hull.middle()) { other.encloses(hull) }
+
+  address.halves_are_aligned(hull.start(), hull.free_bits())
+  if other.free_bits() < hull.free_bits() {
+    address.blocks_nest(other.start(), other.free_bits(), hull.middle(), hull.free_bits() - 1)
+  } else {
+    address.blocks_nest(hull.start(), hull.free_bits(), other.start(), other.free_bits())
+  }
+}
+
+pub proof fn lies_in_space(block: Prefix) {
+  claim 0 <= block.start() < block.end() <= 1 << 128
+  prove 1 << block.width <= 1 << 128 by { cases block.width }
+}
