@@ -16,3 +16,14 @@ pub proof fn count_is_bounded(from: Int, to: Int, passes: fn(Int) -> Bool) {
   claim if every x in from..to { passes(x) } { count_in(from, to, passes) == to - from }
   claim if every x in from..to { not passes(x) } { count_in(from, to, passes) == 0 }
 }
+
+pub proof fn count_grows(from: Int, to: Int, fewer: fn(Int) -> Bool, more: fn(Int) -> Bool) {
+  require from <= to,
+    every x in from..to {
+      if fewer(x) { more(x) }
+    }
+
+  claim count_in(from, to, fewer) <= count_in(from, to, more)
+  claim count_in(from, to, x => more(x) and not fewer(x))
+    == count_in(from, to, more) - count_in(from, to, fewer)
+}

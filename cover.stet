@@ -6,9 +6,12 @@
 // many blocks at once. So each fork has a table of the best choice for each limit, which is built
 // from the tables of its halves.
 
+part proofs/cover
+
 import u128 { U128 }
-import ./address { minus, one, plus }
-import ./prefix { Prefix }
+import ./address { Width, minus, one, plus }
+import ./counting { count_grows, count_is_bounded, count_splits }
+import ./prefix { Prefix, are_in_order, count_held, holds }
 import ./ranges { Range }
 
 // How to cover `block_count` neighboring blocks, which `hull` is the smallest block around.
@@ -20,6 +23,13 @@ type Plan {
   choices: List<Choice>,
   halves: Box<Halves>?,
 }
+  claim 1 <= @lowest_limit < @lowest_limit + @choices.size <= @block_count + 1
+  claim every choice in @choices { choice.spared.value() < @hull.size() }
+  claim if @halves is some(halves) {
+    @is_built_from(halves)
+  } else {
+    @block_count == 1 and @spared(1) == 0
+  }
 
 type Halves { lower: Plan, upper: Plan }
 
@@ -33,14 +43,46 @@ const whole_hull = Choice { spared: u128.zero, lower_limit: 0 }
 // The limit on the whole cover, and how many more blocks than that the set has.
 type Budget { limit: Size, excess: Size }
 
-// Covers blocks that ascend and don't overlap. The limit may be 0 only if there are none.
-pub fn tightest(blocks: [Prefix], limit: Int) -> List<Prefix> {
-  if blocks.size <= limit { return blocks }
-  Plan.of(blocks, Budget { limit, excess: blocks.size - limit }).cover(limit)
+// Returns at most `limit` blocks that hold all of `blocks`, and as few addresses as possible.
+pub fn tightest(width: Width, blocks: [Prefix], limit: Int) -> List<Prefix> {
+  proved require are_in_order(blocks, width) and limit >= min(blocks.size, 1)
+  claim are_in_order(result, width) and result.size <= limit and covers(result, blocks)
+  claim every rival: List<Prefix> {
+    if rival.size <= limit and covers(rival, blocks) { total_size(result) <= total_size(rival) }
+  }
+
+  if blocks.size <= limit {
+    prove every rival: List<Prefix> {
+      if covers(rival, blocks) { total_size(blocks) <= total_size(rival) }
+    } by {
+      count_grows(0, 1 << 128, x => holds(blocks, x), x => holds(rival, x))
+    }
+
+    return blocks
+  }
+
+  plan = Plan.of(width, blocks, Budget { limit, excess: blocks.size - limit })
+  chosen = plan.cover(limit)
+  prove every rival: List<Prefix> {
+    if rival.size <= limit and covers(rival, blocks) { total_size(chosen) <= total_size(rival) }
+  } by {
+    no_rival_spares_more(plan, rival, limit)
+    only_the_hull_counts(plan.hull, chosen, rival)
+  }
+
+  chosen
 }
 
-// The recursion is no deeper than the width, since each half's hull is smaller than the last.
-fn Plan.of(blocks: [Prefix], budget: Budget) -> Plan {
+// allow(deep-input): each half's hull is smaller than the last, so the width limits the depth.
+fn Plan.of(width: Width, blocks: [Prefix], budget: Budget) -> Plan {
+  proved require are_in_order(blocks, width) and budget.limit >= 1
+  proved require 1 <= blocks.size <= budget.limit + budget.excess
+  claim terminates
+  claim result.block_count == blocks.size and result.fits(budget)
+  claim result.hull.width == width and is_hull_of(result.hull, blocks)
+  claim every x in 0..1 << 128 { result.holds(x) == holds(blocks, x) }
+  decreases blocks.size
+
   first = blocks[0]
   if blocks.size == 1 {
     return Plan {
@@ -52,52 +94,203 @@ fn Plan.of(blocks: [Prefix], budget: Budget) -> Plan {
     }
   }
 
-  hull =
-    Prefix.around(first.width, Range { first: first.first, last: blocks[blocks.size - 1].last() })
+  hull = Prefix.around(width, Range { first: first.first, last: blocks[blocks.size - 1].last() })
+  proof no_block_crosses_the_middle(hull, blocks, width)
   middle = hull.upper_first()
   cut = blocks.partition_point(block => block.first < middle)
-  halves = Halves { lower: Plan.of(blocks[..cut], budget), upper: Plan.of(blocks[cut..], budget) }
-
-  // No part of the set has to save more blocks than the whole does, or can use more than it may.
-  lowest_limit = max(1, blocks.size - budget.excess)
-  highest_limit = min(blocks.size, budget.limit)
-  outside = halves.count_outside(hull)
-  var choices = List<Choice>()
-  for limit in lowest_limit..highest_limit + 1 {
-    choices.push(if limit == 1 { whole_hull } else { halves.best_split(limit, outside) })
+  prove 0 < cut < blocks.size and blocks[cut - 1].end() <= hull.middle() <= blocks[cut].start()
+  halves = Halves {
+    lower: Plan.of(width, blocks[..cut], budget),
+    upper: Plan.of(width, blocks[cut..], budget),
   }
 
-  Plan { hull, block_count: blocks.size, lowest_limit, choices, halves: Box.of(halves) }
+  proof prefix.hull_stays_in_its_half(
+    hull,
+    halves.lower.hull,
+    blocks[0].start(),
+    blocks[cut - 1].end() - 1,
+  )
+  proof prefix.hull_stays_in_its_half(
+    hull,
+    halves.upper.hull,
+    blocks[cut].start(),
+    blocks[blocks.size - 1].end() - 1,
+  )
+  Plan.join(hull, halves, budget)
+}
+
+// Works out a fork's table from those of its halves.
+fn Plan.join(hull: Prefix, take halves: Halves, budget: Budget) -> Plan {
+  proved require halves.divide(hull) and halves.lower.fits(budget) and halves.upper.fits(budget)
+  proved require halves.lower.block_count + halves.upper.block_count <= budget.limit + budget.excess
+  claim result.hull == hull and result.fits(budget)
+  claim result.block_count == old halves.lower.block_count + old halves.upper.block_count
+  claim every x in 0..1 << 128 {
+    result.holds(x) == ((old halves).lower.holds(x) or (old halves).upper.holds(x))
+  }
+
+  // No part of the set has to save more blocks than the whole does, or can use more than it may.
+  block_count = halves.lower.block_count + halves.upper.block_count
+  lowest_limit = max(1, block_count - budget.excess)
+  highest_limit = min(block_count, budget.limit)
+  var choices = List<Choice>()
+  for limit in lowest_limit..highest_limit + 1 {
+    invariant choices.size == limit - lowest_limit
+    invariant every at, choice in choices { halves.is_best(hull, lowest_limit + at, choice) }
+
+    choices.push(if limit == 1 { whole_hull } else { halves.best_split(hull, limit) })
+  }
+
+  Plan { hull, block_count, lowest_limit, choices, halves: Box.of(halves) }
 }
 
 fn Plan.highest_limit(self) -> Int { @lowest_limit + @choices.size - 1 }
 
-fn Plan.choice(self, limit: Int) -> Choice { @choices[limit - @lowest_limit] }
+fn Plan.choice(self, limit: Int) -> Choice {
+  proved require @has_limit(limit)
 
-// Counts the addresses of the hull that are in neither half's own hull, which any split spares.
-fn Halves.count_outside(self, hull: Prefix) -> U128 {
-  minus(minus(minus(hull.span(), @lower.hull.span()), @upper.hull.span()), one)
+  @choices[limit - @lowest_limit]
 }
 
-// Tries every way to share a limit of at least 2 between the halves.
-fn Halves.best_split(self, limit: Size, outside: U128) -> Choice {
+// Tries every way to share a limit between the halves. Nearly all of a large cover's time goes
+// here.
+fn Halves.best_split(self, hull: Prefix, limit: Size) -> Choice {
+  proved require @divide(hull)
+  proved require @lower.lowest_limit + @upper.lowest_limit
+    <= limit
+    <= @lower.highest_limit() + @upper.highest_limit()
+  claim @is_best(hull, limit, result)
+
   from = max(@lower.lowest_limit, limit - @upper.highest_limit())
   to = min(@lower.highest_limit(), limit - @upper.lowest_limit)
-  var best = from, most_spared = u128.zero
-  for lower_limit in from..to + 1 {
-    spared = plus(@lower.choice(lower_limit).spared, @upper.choice(limit - lower_limit).spared)
+  var best = from, most_spared = @spared_inside(limit, from)
+  for lower_limit in from + 1..to + 1 {
+    invariant from <= best <= to and most_spared.value() == @spared(limit, best)
+    invariant every tried in from..lower_limit { @spared(limit, tried) <= most_spared.value() }
+
+    spared = @spared_inside(limit, lower_limit)
     if spared > most_spared { (best, most_spared) = (lower_limit, spared) }
   }
 
+  // Any split also spares the addresses that are in neither half's own hull.
+  outside = minus(minus(minus(hull.span(), @lower.hull.span()), @upper.hull.span()), one)
   Choice { spared: plus(most_spared, outside), lower_limit: best }
+}
+
+// Counts the addresses that a split spares inside the halves' own hulls.
+inline fn Halves.spared_inside(self, limit: Int, lower_limit: Int) -> U128 {
+  plus(@lower.choice(lower_limit).spared, @upper.choice(limit - lower_limit).spared)
 }
 
 // Follows the choices down the tree, and returns the blocks that they take.
 fn Plan.cover(self, limit: Size) -> List<Prefix> {
+  proved require @has_limit(limit)
+  claim are_in_order(result, @hull.width) and result.size <= limit
+  claim every block in result { @hull.encloses(block) }
+  claim @is_covered_by(result)
+  claim count_inside(result, @hull) <= @hull.size() - @spared(limit)
+
   choice = @choice(limit)
   if @halves is some(halves) and choice.spared != u128.zero {
-    halves.lower.cover(choice.lower_limit) + halves.upper.cover(limit - choice.lower_limit)
-  } else {
-    [@hull]
+    lower = halves.lower.cover(choice.lower_limit)
+    upper = halves.upper.cover(limit - choice.lower_limit)
+    proof joined_covers_add_up(@hull, halves, lower, upper)
+    return lower + upper
   }
+
+  proof plan_is_inside_its_hull(self)
+  proof count_is_bounded(@hull.start(), @hull.end(), x => holds([@hull], x))
+  [@hull]
+}
+
+// The claims above are written in terms of these definitions.
+
+// Whether `outer` holds every address that `inner` does.
+pub spec fn covers(outer: [Prefix], inner: [Prefix]) -> Bool {
+  every x in 0..1 << 128 {
+    if holds(inner, x) { holds(outer, x) }
+  }
+}
+
+// The number of addresses that some blocks hold, counting each once.
+pub spec fn total_size(blocks: [Prefix]) -> Int { count_held(blocks, 0, 1 << 128) }
+
+spec fn count_inside(blocks: [Prefix], hull: Prefix) -> Int {
+  count_held(blocks, hull.start(), hull.end())
+}
+
+spec fn is_hull_of(hull: Prefix, blocks: [Prefix]) -> Bool {
+  blocks.size > 0 and hull.is_around(blocks[0].start(), blocks[blocks.size - 1].end() - 1)
+}
+
+// Whether an address is in one of the plan's leaves.
+spec fn Plan.holds(self, x: Int) -> Bool {
+  if @halves is some(halves) {
+    halves.lower.holds(x) or halves.upper.holds(x)
+  } else {
+    @hull.holds(x)
+  }
+}
+
+spec fn Plan.is_covered_by(self, blocks: [Prefix]) -> Bool {
+  every x in 0..1 << 128 {
+    if @holds(x) { holds(blocks, x) }
+  }
+}
+
+spec fn Plan.has_limit(self, limit: Int) -> Bool {
+  @lowest_limit <= limit < @lowest_limit + @choices.size
+}
+
+spec fn Plan.spared(self, limit: Int) -> Int {
+  if @has_limit(limit) { @choices[limit - @lowest_limit].spared.value() } else { 0 }
+}
+
+spec fn Plan.fits(self, budget: Budget) -> Bool {
+  @lowest_limit == max(1, @block_count - budget.excess)
+    and @lowest_limit + @choices.size - 1 == min(@block_count, budget.limit)
+}
+
+spec fn Plan.is_built_from(self, halves: Halves) -> Bool {
+  halves.divide(@hull)
+    and @block_count == halves.lower.block_count + halves.upper.block_count
+    and halves.lower.has_every_share_of(self)
+    and halves.upper.has_every_share_of(self)
+    and every at, choice in @choices { halves.is_best(@hull, @lowest_limit + at, choice) }
+}
+
+// Whether a half's table has each limit that its fork could usefully give it.
+spec fn Plan.has_every_share_of(self, fork: Plan) -> Bool {
+  @lowest_limit <= max(1, fork.lowest_limit - (fork.block_count - @block_count))
+    and @lowest_limit + @choices.size
+      >= min(@block_count + 1, fork.lowest_limit + fork.choices.size)
+}
+
+// Whether the halves' hulls lie on either side of a hull's middle.
+spec fn Halves.divide(self, hull: Prefix) -> Bool {
+  hull.encloses(@lower.hull)
+    and hull.encloses(@upper.hull)
+    and @lower.hull.end() <= hull.middle() <= @upper.hull.start()
+    and @lower.hull.width == hull.width
+    and @upper.hull.width == hull.width
+}
+
+spec fn Halves.can_split(self, limit: Int, lower_limit: Int) -> Bool {
+  @lower.has_limit(lower_limit) and @upper.has_limit(limit - lower_limit)
+}
+
+spec fn Halves.spared(self, limit: Int, lower_limit: Int) -> Int {
+  @lower.spared(lower_limit) + @upper.spared(limit - lower_limit)
+}
+
+// Whether a choice says truly what it spares, and no other split of its limit spares more.
+spec fn Halves.is_best(self, hull: Prefix, limit: Int, choice: Choice) -> Bool {
+  if limit == 1 { return choice.spared.value() == 0 }
+  outside = hull.size() - @lower.hull.size() - @upper.hull.size()
+  @can_split(limit, choice.lower_limit)
+    and choice.spared.value() == outside + @spared(limit, choice.lower_limit)
+    and choice.spared.value() < hull.size()
+    and every other in 1..limit {
+      if @can_split(limit, other) { @spared(limit, other) <= @spared(limit, choice.lower_limit) }
+    }
 }

@@ -5,6 +5,7 @@ part proofs/prefix
 import ./address {
   Address, Width, agree_above, differing_bits, highest, is_aligned, one, plus, round_down,
 }
+import ./counting
 import ./problem { Problem }
 import ./ranges { Range }
 
@@ -121,6 +122,11 @@ pub spec fn Prefix.encloses(self, other: Prefix) -> Bool {
 // Whether any of the blocks holds an address.
 pub spec fn holds(blocks: [Prefix], x: Int) -> Bool {
   any block in blocks { block.holds(x) }
+}
+
+// The number of addresses in `from..to` that the blocks hold.
+pub spec fn count_held(blocks: [Prefix], from: Int, to: Int) -> Int {
+  counting.count_in(from, to, x => holds(blocks, x))
 }
 
 // Whether the blocks have this width, ascend, and never overlap.

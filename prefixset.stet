@@ -198,9 +198,49 @@ pub data Cover { blocks: List<Prefix>, added: Nat }
 //
 // For a set of n blocks, the time grows as n times the smaller of `limit` and `n - limit`.
 pub fn PrefixSet.cover(self, limit: Int) -> Cover fails Problem {
+  claim succeeds == (limit >= 1 or (limit == 0 and @is_empty()))
+  claim if succeeds {
+    result.blocks.size <= limit
+      and prefix.are_in_order(result.blocks, @width)
+      and @is_covered_by(result.blocks)
+  }
+
+  claim if succeeds { result.added.value() == @count_added_by(result.blocks) }
+  claim if succeeds {
+    every rival: List<Prefix> {
+      if rival.size <= limit and @is_covered_by(rival) {
+        result.added.value() <= @count_added_by(rival)
+      }
+    }
+  }
+
   if limit < 0 or (limit == 0 and not @is_empty()) { fail :limit_too_low(limit) }
-  chosen = cover.tightest(@blocks(), limit)
-  Cover { blocks: chosen, added: PrefixSet.of_prefixes(@width, chosen).difference(self).count() }
+  exact = @blocks()
+  chosen = cover.tightest(@width, exact, limit)
+  extra = PrefixSet.of_prefixes(@width, chosen).difference(self)
+  proof counting.count_grows(
+    0,
+    1 << 128,
+    x => extra.holds(x),
+    x => prefix.holds(chosen, x) and not @holds(x),
+  )
+  proof counting.count_grows(
+    0,
+    1 << 128,
+    x => prefix.holds(chosen, x) and not @holds(x),
+    x => extra.holds(x),
+  )
+  proof added_is_the_difference(self, chosen)
+  prove every rival: List<Prefix> {
+    if rival.size <= limit and @is_covered_by(rival) {
+      @count_added_by(chosen) <= @count_added_by(rival)
+    }
+  } by {
+    prove cover.covers(rival, exact)
+    added_is_the_difference(self, rival)
+  }
+
+  Cover { blocks: chosen, added: extra.count() }
 }
 
 // Claims treat an address as a whole number. This is `has` for such a number.
@@ -209,6 +249,26 @@ pub spec fn PrefixSet.holds(self, x: Int) -> Bool { ranges.holds(@ranges, x) }
 // Whether some blocks hold all of the set's addresses and no others.
 pub spec fn PrefixSet.is_listed_by(self, parts: [Prefix]) -> Bool {
   every x in 0..1 << 128 { prefix.holds(parts, x) == @holds(x) }
+}
+
+// Whether some blocks hold all of the set's addresses.
+pub spec fn PrefixSet.is_covered_by(self, parts: [Prefix]) -> Bool {
+  every x in 0..1 << 128 {
+    if @holds(x) { prefix.holds(parts, x) }
+  }
+}
+
+// The number of addresses that are in some blocks and not in the set.
+pub spec fn PrefixSet.count_added_by(self, parts: [Prefix]) -> Int {
+  count_in(0, 1 << 128, x => prefix.holds(parts, x) and not @holds(x))
+}
+
+proof fn added_is_the_difference(set: PrefixSet, parts: [Prefix]) {
+  require set.is_covered_by(parts)
+  claim set.count_added_by(parts)
+    == cover.total_size(parts) - count_in(0, 1 << 128, x => set.holds(x))
+
+  counting.count_grows(0, 1 << 128, x => set.holds(x), x => prefix.holds(parts, x))
 }
 
 // Sets with the same addresses are equal, and list the same blocks.

@@ -41,3 +41,19 @@ pub proof fn lies_in_space(block: Prefix) {
   claim 0 <= block.start() < block.end() <= 1 << 128
   prove 1 << block.width <= 1 << 128 by { cases block.width }
 }
+
+// The smallest block around some addresses of one half of a hull is inside that half.
+pub proof fn hull_stays_in_its_half(hull: Prefix, inner: Prefix, first: Int, last: Int) {
+  require hull.size() > 1, inner.is_around(first, last), hull.holds(first), hull.holds(last)
+  require last < hull.middle() or hull.middle() <= first
+  claim hull.encloses(inner) and not inner.crosses(hull.middle())
+
+  address.halves_are_aligned(hull.start(), hull.free_bits())
+  half = if last < hull.middle() { hull.start() } else { hull.middle() }
+  if inner.free_bits() < hull.free_bits() {
+    address.blocks_nest(inner.start(), inner.free_bits(), half, hull.free_bits() - 1)
+  } else {
+    address.halves_are_aligned(inner.start(), inner.free_bits())
+    address.blocks_nest(half, hull.free_bits() - 1, inner.middle(), inner.free_bits() - 1)
+  }
+}

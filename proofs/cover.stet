@@ -1,0 +1,141 @@
+// Why no cover is tighter. A rival either takes a fork's hull whole, or has no block in both of its
+// halves. Then its blocks are one of the splits that the fork's table tried.
+
+part of cover
+
+// The number of blocks that have an address of the hull.
+spec fn count_touching(blocks: [Prefix], hull: Prefix) -> Int {
+  blocks.count(block => block.start() < hull.end() and hull.start() < block.end())
+}
+
+proof fn no_rival_spares_more(plan: Plan, rival: [Prefix], limit: Int) {
+  require plan.is_covered_by(rival), plan.has_limit(limit)
+  require count_touching(rival, plan.hull) <= limit or limit == plan.block_count
+  claim count_inside(rival, plan.hull) >= plan.hull.size() - plan.spared(limit)
+
+  hull = plan.hull
+  prefix.lies_in_space(hull)
+  count_is_bounded(hull.start(), hull.end(), x => holds(rival, x))
+  if plan.halves is some(halves) and not (any other in rival { other.encloses(hull) }) {
+    (lower, upper) = (halves.lower, halves.upper)
+    halves_share_no_block(hull, halves, rival)
+    cover_needs_a_block(lower, rival)
+    cover_needs_a_block(upper, rival)
+
+    // A half that gets more blocks than it has leaves passes the rest to the other.
+    share =
+      max(min(count_touching(rival, lower.hull), lower.block_count), limit - upper.block_count)
+    prove limit >= 2 and halves.can_split(limit, share)
+    no_rival_spares_more(lower, rival, share)
+    no_rival_spares_more(upper, rival, limit - share)
+    count_by_halves(hull, halves, rival)
+    prove halves.is_best(hull, limit, plan.choices[limit - plan.lowest_limit])
+  } else {
+    prove every x in hull.start()..hull.end() { holds(rival, x) }
+  }
+}
+
+proof fn halves_share_no_block(hull: Prefix, halves: Halves, rival: [Prefix]) {
+  require halves.divide(hull), every other in rival { not other.encloses(hull) }
+  claim count_touching(rival, halves.lower.hull) + count_touching(rival, halves.upper.hull)
+    <= count_touching(rival, hull)
+
+  if rival.size > 0 {
+    prefix.crossing_the_middle(hull, rival[rival.size - 1])
+    halves_share_no_block(hull, halves, rival[..rival.size - 1])
+  }
+}
+
+proof fn cover_needs_a_block(plan: Plan, rival: [Prefix]) {
+  require plan.is_covered_by(rival)
+  claim count_touching(rival, plan.hull) >= 1
+
+  if plan.halves is some(halves) {
+    cover_needs_a_block(halves.lower, rival)
+  } else {
+    prefix.lies_in_space(plan.hull)
+    prove plan.holds(plan.hull.start()) and holds(rival, plan.hull.start())
+  }
+}
+
+proof fn plan_is_inside_its_hull(plan: Plan) {
+  claim every x in 0..1 << 128 {
+    if plan.holds(x) { plan.hull.holds(x) }
+  }
+
+  if plan.halves is some(halves) {
+    plan_is_inside_its_hull(halves.lower)
+    plan_is_inside_its_hull(halves.upper)
+  }
+}
+
+// A hull is its halves' own hulls, and the three gaps around them.
+proof fn count_by_halves(hull: Prefix, halves: Halves, blocks: [Prefix]) {
+  require halves.divide(hull)
+
+  spec lower = halves.lower.hull
+  spec upper = halves.upper.hull
+  spec inside = count_inside(blocks, lower) + count_inside(blocks, upper)
+  claim count_inside(blocks, hull) >= inside
+  claim if every block in blocks { lower.encloses(block) or upper.encloses(block) } {
+    count_inside(blocks, hull) == inside
+  }
+
+  count_around(blocks, hull.start(), lower, hull.middle())
+  count_around(blocks, hull.middle(), upper, hull.end())
+  count_splits(hull.start(), hull.middle(), hull.end(), x => holds(blocks, x))
+}
+
+proof fn count_around(blocks: [Prefix], from: Int, inner: Prefix, to: Int) {
+  require from <= inner.start(), inner.end() <= to
+  claim count_held(blocks, from, to) >= count_inside(blocks, inner)
+  claim if every x in from..to { inner.holds(x) or not holds(blocks, x) } {
+    count_held(blocks, from, to) == count_inside(blocks, inner)
+  }
+
+  count_splits(from, inner.start(), to, x => holds(blocks, x))
+  count_splits(inner.start(), inner.end(), to, x => holds(blocks, x))
+  count_is_bounded(from, inner.start(), x => holds(blocks, x))
+  count_is_bounded(inner.end(), to, x => holds(blocks, x))
+}
+
+proof fn joined_covers_add_up(hull: Prefix, halves: Halves, lower: [Prefix], upper: [Prefix]) {
+  require halves.divide(hull)
+  require every block in lower { halves.lower.hull.encloses(block) }
+  require every block in upper { halves.upper.hull.encloses(block) }
+  claim count_inside(lower + upper, hull)
+    <= count_inside(lower, halves.lower.hull) + count_inside(upper, halves.upper.hull)
+
+  count_by_halves(hull, halves, lower + upper)
+  count_grows(
+    halves.lower.hull.start(),
+    halves.lower.hull.end(),
+    x => holds(lower + upper, x),
+    x => holds(lower, x),
+  )
+  count_grows(
+    halves.upper.hull.start(),
+    halves.upper.hull.end(),
+    x => holds(lower + upper, x),
+    x => holds(upper, x),
+  )
+}
+
+proof fn only_the_hull_counts(hull: Prefix, chosen: [Prefix], rival: [Prefix]) {
+  require every block in chosen { hull.encloses(block) }
+  claim total_size(chosen) == count_inside(chosen, hull)
+  claim total_size(rival) >= count_inside(rival, hull)
+
+  prefix.lies_in_space(hull)
+  count_around(chosen, 0, hull, 1 << 128)
+  count_around(rival, 0, hull, 1 << 128)
+}
+
+proof fn no_block_crosses_the_middle(hull: Prefix, blocks: [Prefix], width: Int) {
+  require are_in_order(blocks, width), blocks.size >= 2, is_hull_of(hull, blocks)
+  claim hull.length < hull.width and every block in blocks { not block.crosses(hull.middle()) }
+
+  prove every block in blocks { not block.crosses(hull.middle()) } by {
+    prefix.crossing_the_middle(hull, block)
+  }
+}
