@@ -52,16 +52,19 @@ fn differing_word_bits(a: u64, b: u64) -> Int {
   (a ^ b).bit_width()
 }
 
+// Each caller proves that its sum fits, since a test here would double a large cover's time.
 pub fn plus(a: U128, b: U128) -> U128 {
+  proved require a.value() + b.value() < 1 << 128
   claim result.value() == a.value() + b.value()
 
-  a.checked_add(b) else panic("the sum fits in 128 bits")
+  a.wrapping_add(b)
 }
 
 pub fn minus(a: U128, b: U128) -> U128 {
+  proved require a >= b
   claim result.value() == a.value() - b.value()
 
-  a.checked_sub(b) else panic("the difference isn't negative")
+  a.wrapping_sub(b)
 }
 
 // Whether a block of 2^bits addresses can start here.

@@ -116,21 +116,20 @@ fn Plan.of(width: Width, blocks: [Prefix], budget: Budget) -> Plan {
     blocks[cut].start(),
     blocks[blocks.size - 1].end() - 1,
   )
-  Plan.join(hull, halves, budget)
+  Plan.join(hull, blocks.size, halves, budget)
 }
 
 // Works out a fork's table from those of its halves.
-fn Plan.join(hull: Prefix, take halves: Halves, budget: Budget) -> Plan {
+fn Plan.join(hull: Prefix, block_count: Size, take halves: Halves, budget: Budget) -> Plan {
   proved require halves.divide(hull) and halves.lower.fits(budget) and halves.upper.fits(budget)
-  proved require halves.lower.block_count + halves.upper.block_count <= budget.limit + budget.excess
-  claim result.hull == hull and result.fits(budget)
-  claim result.block_count == old halves.lower.block_count + old halves.upper.block_count
+  proved require block_count == halves.lower.block_count + halves.upper.block_count
+  proved require block_count <= budget.limit + budget.excess
+  claim result.hull == hull and result.block_count == block_count and result.fits(budget)
   claim every x in 0..1 << 128 {
     result.holds(x) == ((old halves).lower.holds(x) or (old halves).upper.holds(x))
   }
 
   // No part of the set has to save more blocks than the whole does, or can use more than it may.
-  block_count = halves.lower.block_count + halves.upper.block_count
   lowest_limit = max(1, block_count - budget.excess)
   highest_limit = min(block_count, budget.limit)
   var choices = List<Choice>()

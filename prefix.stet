@@ -15,7 +15,7 @@ pub type Prefix {
   pub readonly first: Address,
   pub readonly length: Width,
 } where length <= width
-  claim is_aligned(@start(), @free_bits()) and @end() <= 1 << @width
+  claim is_aligned(@start(), @free_bits()) and @end() <= 1 << @width <= 1 << 128
 
 pub Prefix is Equal
 
@@ -55,6 +55,7 @@ pub fn Prefix.containing(width: Width, member: Address, length: Int) -> Prefix f
   if member > highest(width) { fail :too_wide(member, width) }
   first = round_down(member, width - length)
   proof address.blocks_nest(first.value(), width - length, 0, width)
+  proof address.space_fits(width)
   Prefix { width, first, length }
 }
 
@@ -81,18 +82,19 @@ pub fn Prefix.range(self) -> Range {
 
 // Returns the smallest block that holds a range.
 internal fn Prefix.around(width: Width, range: Range) -> Prefix {
-  require range.last <= highest(width)
+  proved require range.end() <= 1 << width
   claim result.width == width and result.is_around(range.first.value(), range.last.value())
 
   bits = differing_bits(range.first, range.last)
   first = round_down(range.first, bits)
   proof smallest_block(width, range.first.value(), range.last.value(), first.value(), bits)
+  proof address.space_fits(width)
   Prefix { width, first, length: width - bits }
 }
 
 // Returns the first address of the block's upper half.
 internal fn Prefix.upper_first(self) -> Address {
-  require @length < @width
+  proved require @length < @width
   claim result.value() == @middle()
 
   plus(plus(@first, highest(@width - @length - 1)), one)

@@ -2,6 +2,9 @@
 
 pub module
 
+must only panic explicitly
+must terminate
+
 import big { Nat }
 import u128
 import ./address { highest }

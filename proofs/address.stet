@@ -67,3 +67,7 @@ pub proof fn block_is_prefix(start: Int, bits: Int, x: Int) {
   require is_aligned(start, bits), x >= 0
   claim agree_above(start, x, bits) == (start <= x < start + (1 << bits))
 }
+
+pub proof fn space_fits(width: Width) {
+  claim 1 << width <= 1 << 128 by { cases width }
+}

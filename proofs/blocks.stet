@@ -42,7 +42,6 @@ proof fn rival_starts_at_seam(parts: [Range], rival: [Prefix], seam: Int) {
 
   prove prefix.holds(rival, seam)
   prove every other in rival { not other.crosses(seam) } by {
-    prefix.lies_in_space(other)
     prove every y in other.start()..other.end() { prefix.holds(rival, y) }
     prove every y in other.start()..other.end() { ranges.holds(parts, y) }
   }

@@ -14,7 +14,6 @@ proof fn no_rival_spares_more(plan: Plan, rival: [Prefix], limit: Int) {
   claim count_inside(rival, plan.hull) >= plan.hull.size() - plan.spared(limit)
 
   hull = plan.hull
-  prefix.lies_in_space(hull)
   count_is_bounded(hull.start(), hull.end(), x => holds(rival, x))
   if plan.halves is some(halves) and not (any other in rival { other.encloses(hull) }) {
     (lower, upper) = (halves.lower, halves.upper)
@@ -53,7 +52,6 @@ proof fn cover_needs_a_block(plan: Plan, rival: [Prefix]) {
   if plan.halves is some(halves) {
     cover_needs_a_block(halves.lower, rival)
   } else {
-    prefix.lies_in_space(plan.hull)
     prove plan.holds(plan.hull.start()) and holds(rival, plan.hull.start())
   }
 }
@@ -126,7 +124,6 @@ proof fn only_the_hull_counts(hull: Prefix, chosen: [Prefix], rival: [Prefix]) {
   claim total_size(chosen) == count_inside(chosen, hull)
   claim total_size(rival) >= count_inside(rival, hull)
 
-  prefix.lies_in_space(hull)
   count_around(chosen, 0, hull, 1 << 128)
   count_around(rival, 0, hull, 1 << 128)
 }

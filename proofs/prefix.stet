@@ -37,11 +37,6 @@ pub proof fn crossing_the_middle(hull: Prefix, other: Prefix) {
   }
 }
 
-pub proof fn lies_in_space(block: Prefix) {
-  claim 0 <= block.start() < block.end() <= 1 << 128
-  prove 1 << block.width <= 1 << 128 by { cases block.width }
-}
-
 // The smallest block around some addresses of one half of a hull is inside that half.
 pub proof fn hull_stays_in_its_half(hull: Prefix, inner: Prefix, first: Int, last: Int) {
   require hull.size() > 1, inner.is_around(first, last), hull.holds(first), hull.holds(last)
