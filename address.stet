@@ -13,15 +13,15 @@ pub const one = U128 { low: 1 }
 
 // Returns the highest address of a width, which is also a mask of that many low bits.
 pub fn highest(width: Width) -> Address {
-  claim result.value() == (1 << width) - 1 by { cases width }
+  claim result.value() == (1 << width) - 1
 
   u128.max_value.shr(128 - width)
 }
 
 // Clears an address's low bits.
 pub fn round_down(address: Address, bits: Width) -> Address {
-  claim is_aligned(result.value(), bits) by { cases bits }
-  claim result.value() <= address.value() < result.value() + (1 << bits) by { cases bits }
+  claim is_aligned(result.value(), bits)
+  claim result.value() <= address.value() < result.value() + (1 << bits)
 
   address.bit_and(highest(bits).bit_not())
 }
@@ -33,14 +33,12 @@ pub fn differing_bits(a: Address, b: Address) -> Width {
 
   if a.high != b.high {
     bits = differing_word_bits(a.high, b.high)
-    proof high_word_decides(a, b, bits)
     proof high_word_decides(a, b, bits - 1)
     return 64 + bits
   }
 
   bits = differing_word_bits(a.low, b.low)
   proof low_word_decides(a, b, bits)
-  proof low_word_decides(a, b, max(bits - 1, 0))
   bits
 }
 

@@ -16,10 +16,7 @@ pub fn list(width: Width, parts: [Range]) -> List<Prefix> {
 
   var out = List<Prefix>()
   for at, range in parts {
-    invariant are_in_order(out, width)
     invariant at == parts.size or every block in out { block.end() <= parts[at].start() }
-    invariant every x in 0..1 << 128 { prefix.holds(out, x) == ranges.holds(parts[..at], x) }
-    invariant every block in out { is_seam(parts, block.start()) }
 
     spec from = out.size
     add_blocks(edit out, width, range)

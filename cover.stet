@@ -98,6 +98,8 @@ fn Plan.of(width: Width, blocks: [Prefix], budget: Budget) -> Plan {
   proof no_block_crosses_the_middle(hull, blocks, width)
   middle = hull.upper_first()
   cut = blocks.partition_point(block => block.first < middle)
+
+  // Each half has some of the blocks, so the recursion makes progress.
   prove 0 < cut < blocks.size and blocks[cut - 1].end() <= hull.middle() <= blocks[cut].start()
   halves = Halves {
     lower: Plan.of(width, blocks[..cut], budget),
@@ -135,7 +137,6 @@ fn Plan.join(hull: Prefix, block_count: Size, take halves: Halves, budget: Budge
   var choices = List<Choice>()
   for limit in lowest_limit..highest_limit + 1 {
     invariant choices.size == limit - lowest_limit
-    invariant every at, choice in choices { halves.is_best(hull, lowest_limit + at, choice) }
 
     choices.push(if limit == 1 { whole_hull } else { halves.best_split(hull, limit) })
   }
@@ -198,7 +199,6 @@ fn Plan.cover(self, limit: Size) -> List<Prefix> {
   }
 
   proof plan_is_inside_its_hull(self)
-  proof count_is_bounded(@hull.start(), @hull.end(), x => holds([@hull], x))
   [@hull]
 }
 

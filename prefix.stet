@@ -54,8 +54,6 @@ pub fn Prefix.containing(width: Width, member: Address, length: Int) -> Prefix f
   if length < 0 or length > width { fail :bad_length(length, width) }
   if member > highest(width) { fail :too_wide(member, width) }
   first = round_down(member, width - length)
-  proof address.blocks_nest(first.value(), width - length, 0, width)
-  proof address.space_fits(width)
   Prefix { width, first, length }
 }
 
@@ -70,7 +68,6 @@ pub fn Prefix.has(self, member: Address) -> Bool {
   claim result == @holds(member.value())
   claim result == agree_above(@start(), member.value(), @free_bits())
 
-  proof address.block_is_prefix(@start(), @free_bits(), member.value())
   @first <= member and member <= @last()
 }
 

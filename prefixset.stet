@@ -240,7 +240,6 @@ pub fn PrefixSet.cover(self, limit: Int) -> Cover fails Problem {
     }
   } by {
     prove cover.covers(rival, exact)
-    added_is_the_difference(self, rival)
   }
 
   Cover { blocks: chosen, added: extra.count() }

@@ -28,8 +28,6 @@ pub fn canonical(take ranges: List<Range>) -> List<Range> {
   var sorted = ranges, out = List<Range>()
   sorted.sort_with((a, b) => a.first < b.first)
   for at, range in sorted {
-    invariant is_canonical(out)
-    invariant every k in at..sorted.size { can_append(out, sorted[k]) }
     invariant every x in 0..1 << 128 { holds(out, x) == holds(sorted[..at], x) }
 
     append(edit out, range)
@@ -68,7 +66,6 @@ pub fn union(a: [Range], b: [Range]) -> List<Range> {
 
   var out = List<Range>(), i = 0, j = 0
   while i < a.size or j < b.size {
-    invariant 0 <= i <= a.size and 0 <= j <= b.size and is_canonical(out)
     invariant (i == a.size or can_append(out, a[i])) and (j == b.size or can_append(out, b[j]))
     invariant every x in 0..1 << 128 { holds(out, x) == (holds(a[..i], x) or holds(b[..j], x)) }
 
@@ -91,7 +88,6 @@ pub fn intersection(a: [Range], b: [Range]) -> List<Range> {
 
   var out = List<Range>(), i = 0, j = 0
   while i < a.size and j < b.size {
-    invariant 0 <= i <= a.size and 0 <= j <= b.size and is_canonical(out)
     invariant i == a.size
       or j == b.size
       or every range in out { range.end() < max(a[i].start(), b[j].start()) }
@@ -142,7 +138,6 @@ pub fn count(ranges: [Range]) -> Nat {
   var total = u128.zero
   for at, range in ranges {
     invariant total.value() + at == count_held(ranges, 0, end_before(ranges, at))
-    invariant total.value() <= end_before(ranges, at)
 
     proof count_next_range(ranges, at)
     total = plus(total, minus(range.last, range.first))

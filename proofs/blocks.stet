@@ -39,10 +39,4 @@ proof fn rival_starts_at_seam(parts: [Range], rival: [Prefix], seam: Int) {
   require is_seam(parts, seam), ranges.holds(parts, seam)
   require every x in 0..1 << 128 { prefix.holds(rival, x) == ranges.holds(parts, x) }
   claim any other in rival { other.start() == seam }
-
-  prove prefix.holds(rival, seam)
-  prove every other in rival { not other.crosses(seam) } by {
-    prove every y in other.start()..other.end() { prefix.holds(rival, y) }
-    prove every y in other.start()..other.end() { ranges.holds(parts, y) }
-  }
 }

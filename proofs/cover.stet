@@ -30,6 +30,7 @@ proof fn no_rival_spares_more(plan: Plan, rival: [Prefix], limit: Int) {
     count_by_halves(hull, halves, rival)
     prove halves.is_best(hull, limit, plan.choices[limit - plan.lowest_limit])
   } else {
+    // The hull is a leaf, or the rival takes it whole. Either way, the rival spares none of it.
     prove every x in hull.start()..hull.end() { holds(rival, x) }
   }
 }
@@ -91,10 +92,8 @@ proof fn count_around(blocks: [Prefix], from: Int, inner: Prefix, to: Int) {
     count_held(blocks, from, to) == count_inside(blocks, inner)
   }
 
-  count_splits(from, inner.start(), to, x => holds(blocks, x))
   count_splits(inner.start(), inner.end(), to, x => holds(blocks, x))
   count_is_bounded(from, inner.start(), x => holds(blocks, x))
-  count_is_bounded(inner.end(), to, x => holds(blocks, x))
 }
 
 proof fn joined_covers_add_up(hull: Prefix, halves: Halves, lower: [Prefix], upper: [Prefix]) {

@@ -9,18 +9,8 @@ proof fn smallest_block(width: Int, first: Int, last: Int, start: Int, bits: Int
   claim bits <= width and last < start + (1 << bits) <= 1 << width
   claim bits == 0 or first < start + (1 << bits) / 2 <= last
 
-  address.block_is_prefix(start, bits, first)
-  address.block_is_prefix(start, bits, last)
-  if bits > 0 {
-    address.halves_are_aligned(start, bits)
-    middle = start + (1 << (bits - 1))
-    address.block_is_prefix(start, bits - 1, first)
-    address.block_is_prefix(start, bits - 1, last)
-    address.block_is_prefix(middle, bits - 1, first)
-    address.block_is_prefix(middle, bits - 1, last)
-  }
+  if bits > 0 { address.halves_are_aligned(start, bits) }
 
-  prove bits <= width
   address.blocks_nest(start, bits, 0, width)
 }
 

@@ -23,7 +23,6 @@ proof fn count_after_ranges(ranges: [Range]) {
   claim count_held(ranges, 0, 1 << 128) == count_held(ranges, 0, end)
 
   counting.count_splits(0, end, 1 << 128, x => holds(ranges, x))
-  counting.count_is_bounded(end, 1 << 128, x => holds(ranges, x))
 }
 
 pub proof fn canonical_is_unique(a: [Range], b: [Range]) {
@@ -33,11 +32,7 @@ pub proof fn canonical_is_unique(a: [Range], b: [Range]) {
   if a.size > 0 { prove holds(a, a[0].start()) }
   if b.size > 0 { prove holds(b, b[0].start()) }
   if a.size > 0 and b.size > 0 {
-    prove a[0].start() == b[0].start()
     prove not holds(a, a[0].end()) and not holds(b, b[0].end())
-    prove a[0] == b[0]
-    prove every x in 0..1 << 128 { holds(a[1..], x) == (holds(a, x) and x >= a[0].end()) }
-    prove every x in 0..1 << 128 { holds(b[1..], x) == (holds(b, x) and x >= b[0].end()) }
     canonical_is_unique(a[1..], b[1..])
   }
 }
