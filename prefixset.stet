@@ -5,6 +5,8 @@ pub module
 must only panic explicitly
 must terminate
 
+part proofs/prefixset
+
 import big { Nat }
 import u128
 import ./address { highest }
@@ -221,18 +223,7 @@ pub fn PrefixSet.cover(self, limit: Int) -> Cover fails Problem {
   exact = @blocks()
   chosen = cover.tightest(@width, exact, limit)
   extra = PrefixSet.of_prefixes(@width, chosen).difference(self)
-  proof counting.count_grows(
-    0,
-    1 << 128,
-    x => extra.holds(x),
-    x => prefix.holds(chosen, x) and not @holds(x),
-  )
-  proof counting.count_grows(
-    0,
-    1 << 128,
-    x => prefix.holds(chosen, x) and not @holds(x),
-    x => extra.holds(x),
-  )
+  proof extra_counts_as_added(self, chosen, extra)
   proof added_is_the_difference(self, chosen)
   prove every rival: List<Prefix> {
     if rival.size <= limit and @is_covered_by(rival) {
@@ -263,14 +254,6 @@ pub spec fn PrefixSet.is_covered_by(self, parts: [Prefix]) -> Bool {
 // The number of addresses that are in some blocks and not in the set.
 pub spec fn PrefixSet.count_added_by(self, parts: [Prefix]) -> Int {
   count_in(0, 1 << 128, x => prefix.holds(parts, x) and not @holds(x))
-}
-
-proof fn added_is_the_difference(set: PrefixSet, parts: [Prefix]) {
-  require set.is_covered_by(parts)
-  claim set.count_added_by(parts)
-    == cover.total_size(parts) - count_in(0, 1 << 128, x => set.holds(x))
-
-  counting.count_grows(0, 1 << 128, x => set.holds(x), x => prefix.holds(parts, x))
 }
 
 // Sets with the same addresses are equal, and list the same blocks.
