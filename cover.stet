@@ -73,6 +73,7 @@ pub fn tightest(width: Width, blocks: [Prefix], limit: Int) -> List<Prefix> {
   chosen
 }
 
+// Plans the cover of some blocks, for each limit that the budget could give them.
 // allow(deep-input): each half's hull is smaller than the last, so the width limits the depth.
 fn Plan.of(width: Width, blocks: [Prefix], budget: Budget) -> Plan {
   proved require are_in_order(blocks, width) and budget.limit >= 1
@@ -146,7 +147,7 @@ fn Plan.join(hull: Prefix, block_count: Size, take halves: Halves, budget: Budge
 
 fn Plan.highest_limit(self) -> Int { @lowest_limit + @choices.size - 1 }
 
-fn Plan.choice(self, limit: Int) -> Choice {
+fn Plan.choice(self, limit: Size) -> Choice {
   proved require @has_limit(limit)
 
   @choices[limit - @lowest_limit]
@@ -179,6 +180,8 @@ fn Halves.best_split(self, hull: Prefix, limit: Size) -> Choice {
 
 // Counts the addresses that a split spares inside the halves' own hulls.
 inline fn Halves.spared_inside(self, limit: Int, lower_limit: Int) -> U128 {
+  proved require @can_split(limit, lower_limit) and @lower.hull.end() <= @upper.hull.start()
+
   plus(@lower.choice(lower_limit).spared, @upper.choice(limit - lower_limit).spared)
 }
 
