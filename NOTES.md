@@ -14,3 +14,11 @@
 5. A limited cover keeps to my limit, and contains every original address.
 6. A cover reports exactly how many addresses it added.
 7. No other cover within that limit adds fewer.
+
+## Other rules
+- If several covers add equally few addresses, the same set and limit always get the same one. It may
+  use fewer blocks than the limit, but another of those covers may use fewer still.
+- A cover may add any address, including one that was subtracted from the set.
+- `has` returns false for an address that's too wide, and doesn't fail.
+- Sets of different widths are never equal, even if both are empty.
+- A prefix prints as its first address in hexadecimal and then its length, as in `0x0a000000/8`.

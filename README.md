@@ -1,3 +1,96 @@
 # prefixset
 
-Sets of fixed-width addresses, built from aligned blocks. SPEC.md describes the package.
+Sets of fixed-width addresses, such as IP addresses, map tiles or shard keys. Build a set from
+prefixes or ranges, combine and count sets, and list one as the fewest aligned blocks. Where there's
+only room for a few blocks, as in a firewall, find the cover that admits the fewest extra addresses.
+
+## Using it
+
+Add this folder to your project with `stet add DIR local/prefixset`.
+
+```stet
+import local/prefixset { Prefix, PrefixSet, Range }
+import u128 { wrap }
+
+fn main() {
+  // 8-bit addresses: those that begin with 0001, and those from 0x21 to 0x26.
+  tiles = PrefixSet.of_prefixes(8, [Prefix.new(8, wrap(0x10), 4)])
+  strip = PrefixSet.of_ranges(8, [Range.new(wrap(0x21), wrap(0x26))])
+  set = tiles.union(strip)
+  Console.print("{set.count()} in {set.blocks()}")  // 22 in [0x10/4, 0x21/8, 0x22/7, 0x24/7, 0x26/8]
+
+  cover = set.cover(2)
+  Console.print("{cover.blocks} adds {cover.added}")  // [0x10/4, 0x20/5] adds 2
+}
+```
+
+A width is from 0 to 128 bits. An address is a `U128` whose low `width` bits are used, and
+`u128.wrap` makes one from an integer. Counts are `big.Nat`s, since a set can have 2^128 addresses.
+demo/main.stet is a longer program, which fits an IPv4 blocklist into a small firewall.
+
+| Call | What it gives |
+|-|-|
+| `Prefix.new(width, first, length)` | The block that starts at `first`. It has `width`, `first`, `length`, `last()`, `range()` and `has(address)`. |
+| `Prefix.containing(width, address, length)` | The block of that length that holds any address. |
+| `Range.new(first, last)` | A range that includes both ends. |
+| `PrefixSet.of_prefixes(width, parts)`, `of_ranges(width, parts)` | A set of parts that may overlap and be in any order. |
+| `PrefixSet.empty(width)`, `full(width)` | No address, or every one. |
+| `union`, `intersection`, `difference`, `symmetric_difference`, `complement()` | A new set. |
+| `has(address)`, `is_empty()`, `is_subset_of`, `overlaps`, `==` | A Bool. |
+| `count()` | The number of addresses. |
+| `blocks()`, `ranges` | The fewest blocks, or the fewest ranges, in ascending order. |
+| `cover(limit)` | At most `limit` `blocks`, and the number of addresses that they `added`. |
+
+A call that's refused fails with a `Problem`:
+
+| Problem | When |
+|-|-|
+| `:too_wide` | A prefix or a range has an address that doesn't fit the width. |
+| `:bad_length` | A prefix's length is negative, or more than its width. |
+| `:misaligned` | `Prefix.new` is given bits after the prefix, as in 10.1.2.3/8. |
+| `:backwards` | `Range.new` is given a `first` that's after `last`. |
+| `:mixed_widths` | Sets or prefixes of different widths are combined. |
+| `:limit_too_low` | A cover's limit is negative, or is 0 and the set isn't empty. |
+
+A width outside 0 to 128 panics, so check one that comes from input with `Width.of(n)`.
+
+## Speed
+
+Building a set sorts its parts, `has` is a binary search, and the algebra is linear. So build a large
+set from one list, and not by a `union` for each part. With a million prefixes, building takes about
+0.15 s, and a union 0.05 s.
+
+An exact cover costs more. For a set of n blocks, its time grows as n times the smaller of `limit`
+and `n - limit`, so a limit near half of a very large set is slow.
+
+| Blocks | Limit | Time | The program's memory |
+|-:|-:|-:|-:|
+| 100,000 | 1,000 | 0.4 s | 60 MB |
+| 100,000 | 50,000 | 5 s | 85 MB |
+| 1,000,000 | 1,000 | 3 s | 600 MB |
+| 1,000,000 | 10,000 | 21 s | 700 MB |
+
+## What's proved
+
+These hold for every width and every set.
+
+- A prefix holds just the addresses that share its leading bits.
+- A set holds just the addresses that it was built from. Each operation of the algebra gives just the
+  right addresses, and `has`, `is_empty`, `is_subset_of` and `overlaps` answer truly.
+- `count` is exact.
+- `blocks` holds just the set's addresses, in ascending order and with no overlap. No list of blocks
+  that holds just those addresses is shorter.
+- Sets with the same width and addresses are equal, and list the same blocks.
+- A cover keeps to its limit and contains every original address, and its blocks ascend and never
+  overlap. `added` is exactly the number of other addresses in it. No list of blocks within the limit
+  that contains the set adds fewer.
+- A call fails just in the cases that the table of problems lists.
+- Every call ends, and no arithmetic overflows.
+
+## What's only tested
+
+- Which `Problem` a refusal names, and how a prefix prints.
+- That a cover's blocks are the fewest that hold its own addresses.
+
+The tests in tests/ also compare the package with plain models, and test/large.stet checks and times
+it on a million prefixes.
