@@ -80,7 +80,8 @@ These hold for every width and every set.
 - `count` is exact.
 - `blocks` holds just the set's addresses, in ascending order and with no overlap. No list of blocks
   that holds just those addresses is shorter.
-- Sets with the same width and addresses are equal, and list the same blocks.
+- Two sets are equal just if they have the same width and addresses, and so are two prefixes. Equal
+  sets list the same blocks.
 - A cover keeps to its limit and contains every original address, and its blocks ascend and never
   overlap. `added` is exactly the number of other addresses in it. No list of blocks within the limit
   that contains the set adds fewer.

@@ -263,3 +263,16 @@ pub proof fn same_addresses_same_blocks(a: PrefixSet, b: PrefixSet) {
 
   ranges.canonical_is_unique(a.ranges, b.ranges)
 }
+
+// Equal sets have the same width and addresses, so `==` never hides a difference.
+pub proof fn equal_sets_same_addresses(a: PrefixSet, b: PrefixSet) {
+  require a == b
+  claim a.width == b.width and every member: Address { a.has(member) == b.has(member) }
+  claim every x in 0..1 << 128 { a.holds(x) == b.holds(x) }
+}
+
+// Prefixes are equal just if they have the same width and addresses. That's what makes two equal
+// lists of blocks the same blocks.
+pub proof fn equal_prefixes_same_addresses(a: Prefix, b: Prefix) {
+  claim (a == b) == (a.width == b.width and a.start() == b.start() and a.end() == b.end())
+}

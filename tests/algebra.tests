@@ -1,21 +1,24 @@
 import prefixset { PrefixSet, Range, Width }
 import u128 { U128, wrap }
-import ./model { Run, from_members, model_of, set_of, small_width }
+import ./model { Run, from_members, members, model_of, small_width }
 
-// Each answer is compared as a whole set, so it has to be in the one form that equal sets share.
 fn expect_model_answers(width: Width, a: [Bool], b: [Bool]) {
   (x, y) = (from_members(width, a), from_members(width, b))
-  expect x.union(y) == combined(width, at => a[at] or b[at])
-  expect x.intersection(y) == combined(width, at => a[at] and b[at])
-  expect x.difference(y) == combined(width, at => a[at] and not b[at])
-  expect x.symmetric_difference(y) == combined(width, at => a[at] != b[at])
-  expect x.complement() == combined(width, at => not a[at])
+  expect_set(x.union(y), width, at => a[at] or b[at])
+  expect_set(x.intersection(y), width, at => a[at] and b[at])
+  expect_set(x.difference(y), width, at => a[at] and not b[at])
+  expect_set(x.symmetric_difference(y), width, at => a[at] != b[at])
+  expect_set(x.complement(), width, at => not a[at])
   expect x.is_subset_of(y) == not List.filled_by(a.size, at => a[at] and not b[at]).has(true)
   expect x.overlaps(y) == List.filled_by(a.size, at => a[at] and b[at]).has(true)
 }
 
-fn combined(width: Width, is_member: fn(Int) -> Bool) -> PrefixSet {
-  from_members(width, List.filled_by(1 << width, at => is_member(at)))
+// Asks about each address, so that a wrong `==` can't hide a wrong answer. It compares the whole
+// set as well, which has to be in the one form that equal sets share.
+fn expect_set(answer: PrefixSet, width: Width, is_member: fn(Int) -> Bool) {
+  expected = List.filled_by(1 << width, at => is_member(at))
+  expect answer.width == width and members(answer) == expected
+  expect answer == from_members(width, expected)
 }
 
 test "the algebra agrees with the model" (a: List<Run>, b: List<Run>) {
