@@ -14,6 +14,7 @@
 5. A limited cover keeps to my limit, and contains every original address.
 6. A cover reports exactly how many addresses it added.
 7. No other cover within that limit adds fewer.
+8. If I load a cover back as a set, I get the same blocks.
 
 ## Other rules
 - If several covers add equally few addresses, the same set and limit always get the same one. It may

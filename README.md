@@ -85,13 +85,14 @@ These hold for every width and every set.
 - A cover keeps to its limit and contains every original address, and its blocks ascend and never
   overlap. `added` is exactly the number of other addresses in it. No list of blocks within the limit
   that contains the set adds fewer.
+- A cover's blocks are the fewest that hold its own addresses, and a set that's built from them lists
+  the same blocks.
 - A call fails just in the cases that the table of problems lists.
 - Every call ends, and no arithmetic overflows.
 
 ## What's only tested
 
 - Which `Problem` a refusal names, and how a prefix prints.
-- That a cover's blocks are the fewest that hold its own addresses.
 
 The tests in tests/ also compare the package with plain models, and test/large.stet checks and times
 it on a million prefixes.

@@ -4,7 +4,7 @@ part proofs/blocks
 
 import ./address { Width, minus, one }
 import ./counting
-import ./prefix { Prefix, are_in_order }
+import ./prefix { Prefix, are_in_order, are_merged, fill, hold_the_same }
 import ./ranges { Range, is_canonical }
 
 // Returns the largest blocks that fit inside a canonical list of ranges.

@@ -11,7 +11,7 @@ part proofs/cover
 import u128 { U128 }
 import ./address { Width, minus, one, plus }
 import ./counting { count_grows, count_is_bounded, count_splits }
-import ./prefix { Prefix, are_in_order, count_held, holds }
+import ./prefix { Prefix, are_in_order, are_merged, count_held, fill, holds }
 import ./ranges { Range }
 
 // How to cover `block_count` neighboring blocks, which `hull` is the smallest block around.
@@ -47,6 +47,7 @@ type Budget { limit: Size, excess: Size }
 pub fn tightest(width: Width, blocks: [Prefix], limit: Int) -> List<Prefix> {
   proved require are_in_order(blocks, width) and limit >= min(blocks.size, 1)
   claim are_in_order(result, width) and result.size <= limit and covers(result, blocks)
+  claim if are_merged(blocks) { are_merged(result) }
   claim every rival: List<Prefix> {
     if rival.size <= limit and covers(rival, blocks) { total_size(result) <= total_size(rival) }
   }
@@ -188,7 +189,7 @@ inline fn Halves.spared_inside(self, limit: Int, lower_limit: Int) -> U128 {
 // Follows the choices down the tree, and returns the blocks that they take.
 fn Plan.cover(self, limit: Size) -> List<Prefix> {
   proved require @has_limit(limit)
-  claim are_in_order(result, @hull.width) and result.size <= limit
+  claim are_in_order(result, @hull.width) and are_merged(result) and result.size <= limit
   claim every block in result { @hull.encloses(block) }
   claim @is_covered_by(result)
   claim count_inside(result, @hull) <= @hull.size() - @spared(limit)
@@ -198,6 +199,7 @@ fn Plan.cover(self, limit: Size) -> List<Prefix> {
     lower = halves.lower.cover(choice.lower_limit)
     upper = halves.upper.cover(limit - choice.lower_limit)
     proof joined_covers_add_up(@hull, halves, lower, upper)
+    proof joined_covers_stay_merged(@hull, halves, lower, upper)
     return lower + upper
   }
 

@@ -123,6 +123,11 @@ pub spec fn holds(blocks: [Prefix], x: Int) -> Bool {
   any block in blocks { block.holds(x) }
 }
 
+// Whether two lists of blocks hold the same addresses.
+pub spec fn hold_the_same(a: [Prefix], b: [Prefix]) -> Bool {
+  every x in 0..1 << 128 { holds(a, x) == holds(b, x) }
+}
+
 // The number of addresses in `from..to` that the blocks hold.
 pub spec fn count_held(blocks: [Prefix], from: Int, to: Int) -> Int {
   counting.count_in(from, to, x => holds(blocks, x))
@@ -132,6 +137,20 @@ pub spec fn count_held(blocks: [Prefix], from: Int, to: Int) -> Int {
 pub spec fn are_in_order(blocks: [Prefix], width: Int) -> Bool {
   every j in 0..blocks.size {
     blocks[j].width == width and every i in 0..j { blocks[i].end() <= blocks[j].start() }
+  }
+}
+
+// Whether the blocks hold every address of another.
+pub spec fn fill(blocks: [Prefix], other: Prefix) -> Bool {
+  every x in other.start()..other.end() { holds(blocks, x) }
+}
+
+// Whether none of the blocks could merge: any block that they fill is inside just one of them.
+pub spec fn are_merged(blocks: [Prefix]) -> Bool {
+  every other: Prefix {
+    if fill(blocks, other) {
+      any block in blocks { block.encloses(other) }
+    }
   }
 }
 

@@ -101,17 +101,18 @@ pub fn PrefixSet.count(self) -> Nat {
 // Lists the set as the fewest blocks, in ascending order. They never overlap, and equal sets list
 // the same ones.
 pub fn PrefixSet.blocks(self) -> List<Prefix> {
-  claim prefix.are_in_order(result, @width) and @is_listed_by(result)
+  claim prefix.are_in_order(result, @width) and @is_listed_by(result) and prefix.are_merged(result)
   claim every rival: List<Prefix> {
     if @is_listed_by(rival) { result.size <= rival.size }
   }
 
   prove every range in @ranges { @holds(range.last.value()) }
   listed = blocks.list(@width, @ranges)
+  proof blocks.seams_stop_merging(@ranges, @width, listed)
   prove every rival: List<Prefix> {
     if @is_listed_by(rival) { listed.size <= rival.size }
   } by {
-    blocks.none_is_shorter(@ranges, @width, listed, rival)
+    blocks.none_is_shorter(@width, listed, rival)
   }
 
   listed
@@ -194,8 +195,8 @@ pub fn PrefixSet.overlaps(self, other: PrefixSet) -> Bool fails Problem {
   not @intersection(other).is_empty()
 }
 
-// Some blocks that hold all of a set, in ascending order and never overlapping. `added` is the
-// number of their addresses that aren't in the set.
+// Some blocks that hold all of a set, in ascending order and never overlapping. A set that's built
+// from them lists the same ones. `added` is the number of their addresses that aren't in the set.
 pub data Cover { blocks: List<Prefix>, added: Nat }
 
 // Covers the set with at most `limit` blocks, adding as few addresses as any such cover could. It
@@ -207,6 +208,7 @@ pub fn PrefixSet.cover(self, limit: Int) -> Cover fails Problem {
   claim if succeeds {
     result.blocks.size <= limit
       and prefix.are_in_order(result.blocks, @width)
+      and prefix.are_merged(result.blocks)
       and @is_covered_by(result.blocks)
   }
 
@@ -216,6 +218,12 @@ pub fn PrefixSet.cover(self, limit: Int) -> Cover fails Problem {
       if rival.size <= limit and @is_covered_by(rival) {
         result.added.value() <= @count_added_by(rival)
       }
+    }
+  }
+
+  claim if succeeds {
+    every rival: List<Prefix> {
+      if prefix.hold_the_same(rival, result.blocks) { result.blocks.size <= rival.size }
     }
   }
 
@@ -231,6 +239,12 @@ pub fn PrefixSet.cover(self, limit: Int) -> Cover fails Problem {
     }
   } by {
     prove cover.covers(rival, exact)
+  }
+
+  prove every rival: List<Prefix> {
+    if prefix.hold_the_same(rival, chosen) { chosen.size <= rival.size }
+  } by {
+    blocks.none_is_shorter(@width, chosen, rival)
   }
 
   Cover { blocks: chosen, added: extra.count() }
@@ -275,4 +289,19 @@ pub proof fn equal_sets_same_addresses(a: PrefixSet, b: PrefixSet) {
 // lists of blocks the same blocks.
 pub proof fn equal_prefixes_same_addresses(a: Prefix, b: Prefix) {
   claim (a == b) == (a.width == b.width and a.start() == b.start() and a.end() == b.end())
+}
+
+// A cover that's loaded back as a set lists the same blocks.
+pub proof fn cover_loads_back(set: PrefixSet, limit: Int) {
+  claim if set.cover(limit) returns found
+      and PrefixSet.of_prefixes(set.width, found.blocks) returns loaded
+      and loaded.blocks() returns listed {
+    listed == found.blocks
+  }
+
+  if set.cover(limit) returns found
+      and PrefixSet.of_prefixes(set.width, found.blocks) returns loaded
+      and loaded.blocks() returns listed {
+    blocks.merged_is_unique(set.width, listed, found.blocks)
+  }
 }

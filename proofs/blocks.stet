@@ -1,4 +1,5 @@
-// Why no list is shorter: each block starts at a seam, where any exact list has to start one too.
+// Why no list is shorter. Each block starts at a seam, so none of them could merge. Any other list
+// of the same addresses then has to start a block wherever this one does.
 
 part of blocks
 
@@ -21,22 +22,82 @@ proof fn seam_of_range_is_seam_of_set(parts: [Range], at: Int, x: Int) {
   prove not ranges.holds(parts, parts[at].start() - 1) and not ranges.holds(parts, parts[at].end())
 }
 
-pub proof fn none_is_shorter(parts: [Range], width: Int, listed: [Prefix], rival: [Prefix]) {
+pub proof fn seams_stop_merging(parts: [Range], width: Int, listed: [Prefix]) {
   require are_in_order(listed, width), every block in listed { is_seam(parts, block.start()) }
   require every x in 0..1 << 128 { prefix.holds(listed, x) == ranges.holds(parts, x) }
-  require every x in 0..1 << 128 { prefix.holds(rival, x) == ranges.holds(parts, x) }
+  claim are_merged(listed)
+
+  prove every other: Prefix {
+    if fill(listed, other) {
+      any block in listed { block.encloses(other) }
+    }
+  } by {
+    prove prefix.holds(listed, other.start())
+    prove every block in listed { not other.crosses(block.start()) }
+    prove every block in listed {
+      if block.holds(other.start()) { block.encloses(other) }
+    } by {
+      prove not prefix.holds(listed, block.end())
+        or any next in listed { next.start() == block.end() }
+    }
+  }
+}
+
+pub proof fn none_is_shorter(width: Int, listed: [Prefix], rival: [Prefix]) {
+  require are_in_order(listed, width), are_merged(listed)
+  require hold_the_same(rival, listed)
   claim listed.size <= rival.size
 
   spec starts = rival.map(other => other.start())
   prove every block in listed { starts.has(block.start()) } by {
-    rival_starts_at_seam(parts, rival, block.start())
+    rival_starts_there_too(width, listed, rival, block)
   }
 
   pigeonhole(listed, block => block.start(), starts)
 }
 
-proof fn rival_starts_at_seam(parts: [Range], rival: [Prefix], seam: Int) {
-  require is_seam(parts, seam), ranges.holds(parts, seam)
-  require every x in 0..1 << 128 { prefix.holds(rival, x) == ranges.holds(parts, x) }
-  claim any other in rival { other.start() == seam }
+proof fn rival_starts_there_too(width: Int, listed: [Prefix], rival: [Prefix], block: Prefix) {
+  require are_in_order(listed, width), are_merged(listed), listed.has(block)
+  require hold_the_same(rival, listed)
+  claim any other in rival { other.start() == block.start() and block.encloses(other) }
+
+  prove prefix.holds(listed, block.start()) and prefix.holds(rival, block.start())
+  prove every other in rival { fill(listed, other) }
+}
+
+// Some addresses have just one list of blocks that are in order and couldn't merge.
+pub proof fn merged_is_unique(width: Int, a: [Prefix], b: [Prefix]) {
+  require are_in_order(a, width), are_merged(a), are_in_order(b, width), are_merged(b)
+  require hold_the_same(a, b)
+  claim a == b
+
+  prove every block in a { b.has(block) } by { both_have(width, a, b, block) }
+  prove every block in b { a.has(block) } by { both_have(width, b, a, block) }
+
+  order_is_unique(width, a, b)
+}
+
+proof fn both_have(width: Int, a: [Prefix], b: [Prefix], block: Prefix) {
+  require are_in_order(a, width), are_merged(a), are_in_order(b, width), are_merged(b), a.has(block)
+  require hold_the_same(a, b)
+  claim b.has(block)
+
+  rival_starts_there_too(width, a, b, block)
+  prove fill(b, block)
+  prove any other in b {
+    other.start() == block.start() and other.end() == block.end()
+  }
+}
+
+proof fn order_is_unique(width: Int, a: [Prefix], b: [Prefix]) {
+  require are_in_order(a, width), are_in_order(b, width)
+  require every block in a { b.has(block) }, every block in b { a.has(block) }
+  claim a == b
+
+  if a.size > 0 { prove b.has(a[0]) }
+  if b.size > 0 { prove a.has(b[0]) }
+  if a.size > 0 and b.size > 0 {
+    prove a[0] == b[0]
+    order_is_unique(width, a[1..], b[1..])
+  }
 }

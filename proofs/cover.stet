@@ -118,6 +118,23 @@ proof fn joined_covers_add_up(hull: Prefix, halves: Halves, lower: [Prefix], upp
   )
 }
 
+// Blocks from the two halves could only merge into the whole hull, and a split spares some of that.
+proof fn joined_covers_stay_merged(hull: Prefix, halves: Halves, lower: [Prefix], upper: [Prefix]) {
+  require halves.divide(hull), count_inside(lower + upper, hull) < hull.size()
+  require are_merged(lower), every block in lower { halves.lower.hull.encloses(block) }
+  require are_merged(upper), every block in upper { halves.upper.hull.encloses(block) }
+  claim are_merged(lower + upper)
+
+  count_is_bounded(hull.start(), hull.end(), x => holds(lower + upper, x))
+  prove not fill(lower + upper, hull)
+  prove every other: Prefix {
+    if fill(lower + upper, other) { fill(lower, other) or fill(upper, other) }
+  } by {
+    prefix.crossing_the_middle(hull, other)
+    prove not other.crosses(hull.middle())
+  }
+}
+
 proof fn only_the_hull_counts(hull: Prefix, chosen: [Prefix], rival: [Prefix]) {
   require every block in chosen { hull.encloses(block) }
   claim total_size(chosen) == count_inside(chosen, hull)

@@ -46,6 +46,7 @@ fn time_cover(width: Width, count: Size, limit: Size) {
   covered = PrefixSet.of_prefixes(width, cover.blocks)
   check(cover.blocks.size <= limit and set.is_subset_of(covered), "the cover")
   check(set.count().add(cover.added) == covered.count(), "the added addresses")
+  check(covered.blocks() == cover.blocks, "the cover's blocks")
 }
 
 fn main() {

@@ -90,6 +90,12 @@ test "the cheapest merge isn't always part of the best cover" {
   expect "{set.cover(3).added}" == "2"
 }
 
+test "a cover that fills both halves of a block takes it whole" {
+  // With two blocks, 0x00/6 and 0x04/6 would add as few addresses, but load back as one block.
+  set = PrefixSet.of_ranges(8, [range(0, 0), range(3, 4), range(7, 7)])
+  expect "{checked_cover(set, 2).blocks}" == "[0x00/5]"
+}
+
 test "a limit that's high enough adds nothing" (runs: List<Run>) {
   set = set_of(runs)
   exact = Cover { blocks: set.blocks(), added: Nat.zero() }
