@@ -22,4 +22,7 @@
 - A cover may add any address, including one that was subtracted from the set.
 - `has` returns false for an address that's too wide, and doesn't fail.
 - Sets of different widths are never equal, even if both are empty.
+- A prefix with several faults is refused for its length first, then for an address that's too wide,
+  and last for being misaligned.
+- A refusal's message gives addresses in decimal.
 - A prefix prints as its first address in hexadecimal and then its length, as in `0x0a000000/8`.

@@ -87,12 +87,13 @@ These hold for every width and every set.
   that contains the set adds fewer.
 - A cover's blocks are the fewest that hold its own addresses, and a set that's built from them lists
   the same blocks.
-- A call fails just in the cases that the table of problems lists.
+- A call fails just in the cases that the table of problems lists. It names the right `Problem`, with
+  the values that were refused.
 - Every call ends, and no arithmetic overflows.
 
 ## What's only tested
 
-- Which `Problem` a refusal names, and how a prefix prints.
+- The wording of a `Problem`'s message, and how a prefix prints.
 
 The tests in tests/ also compare the package with plain models, and test/large.stet checks and times
 it on a million prefixes.

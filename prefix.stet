@@ -33,6 +33,12 @@ pub fn Prefix.new(width: Width, first: Address, length: Int) -> Prefix fails Pro
       and is_aligned(first.value(), width - length))
   claim if succeeds {
     result.width == width and result.first == first and result.length == length
+  } else if not 0 <= length <= width {
+    fails :bad_length(length, width)
+  } else if first.value() >= 1 << width {
+    fails :too_wide(first, width)
+  } else {
+    fails :misaligned(first, length)
   }
 
   block = Prefix.containing(width, first, length)
@@ -49,6 +55,10 @@ pub fn Prefix.containing(width: Width, member: Address, length: Int) -> Prefix f
   claim succeeds == (0 <= length <= width and member.value() < 1 << width)
   claim if succeeds {
     result.width == width and result.length == length and result.holds(member.value())
+  } else if not 0 <= length <= width {
+    fails :bad_length(length, width)
+  } else {
+    fails :too_wide(member, width)
   }
 
   if length < 0 or length > width { fail :bad_length(length, width) }

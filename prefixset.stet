@@ -51,6 +51,10 @@ pub fn PrefixSet.of_ranges(width: Width, parts: [Range]) -> PrefixSet fails Prob
   claim succeeds == every part in parts { part.end() <= 1 << width }
   claim if succeeds {
     result.width == width and every x in 0..1 << 128 { result.holds(x) == ranges.holds(parts, x) }
+  } else {
+    any part in parts {
+      part.end() > 1 << width and fails :too_wide(part.last, width)
+    }
   }
 
   top = highest(width)
@@ -66,6 +70,10 @@ pub fn PrefixSet.of_prefixes(width: Width, parts: [Prefix]) -> PrefixSet fails P
   claim succeeds == every part in parts { part.width == width }
   claim if succeeds {
     result.width == width and every x in 0..1 << 128 { result.holds(x) == prefix.holds(parts, x) }
+  } else {
+    any part in parts {
+      part.width != width and fails :mixed_widths(width, part.width)
+    }
   }
 
   for part in parts { check_same_width(width, part.width) }
@@ -121,6 +129,10 @@ pub fn PrefixSet.blocks(self) -> List<Prefix> {
 // Returns the addresses that are in either set.
 pub fn PrefixSet.union(self, other: PrefixSet) -> PrefixSet fails Problem {
   claim succeeds == (@width == other.width)
+  claim if fails {
+    fails :mixed_widths(expected, other.width) and expected == @width
+  }
+
   claim if succeeds {
     result.width == @width
       and every x in 0..1 << 128 { result.holds(x) == (@holds(x) or other.holds(x)) }
@@ -133,6 +145,10 @@ pub fn PrefixSet.union(self, other: PrefixSet) -> PrefixSet fails Problem {
 // Returns the addresses that are in both sets.
 pub fn PrefixSet.intersection(self, other: PrefixSet) -> PrefixSet fails Problem {
   claim succeeds == (@width == other.width)
+  claim if fails {
+    fails :mixed_widths(expected, other.width) and expected == @width
+  }
+
   claim if succeeds {
     result.width == @width
       and every x in 0..1 << 128 { result.holds(x) == (@holds(x) and other.holds(x)) }
@@ -154,6 +170,10 @@ pub fn PrefixSet.complement(self) -> PrefixSet {
 // Returns the addresses that are in this set and not in the other.
 pub fn PrefixSet.difference(self, other: PrefixSet) -> PrefixSet fails Problem {
   claim succeeds == (@width == other.width)
+  claim if fails {
+    fails :mixed_widths(expected, other.width) and expected == @width
+  }
+
   claim if succeeds {
     result.width == @width
       and every x in 0..1 << 128 { result.holds(x) == (@holds(x) and not other.holds(x)) }
@@ -165,6 +185,10 @@ pub fn PrefixSet.difference(self, other: PrefixSet) -> PrefixSet fails Problem {
 // Returns the addresses that are in just one of the sets.
 pub fn PrefixSet.symmetric_difference(self, other: PrefixSet) -> PrefixSet fails Problem {
   claim succeeds == (@width == other.width)
+  claim if fails {
+    fails :mixed_widths(expected, other.width) and expected == @width
+  }
+
   claim if succeeds {
     result.width == @width
       and every x in 0..1 << 128 { result.holds(x) == (@holds(x) != other.holds(x)) }
@@ -176,6 +200,10 @@ pub fn PrefixSet.symmetric_difference(self, other: PrefixSet) -> PrefixSet fails
 // Says whether every address of this set is in the other.
 pub fn PrefixSet.is_subset_of(self, other: PrefixSet) -> Bool fails Problem {
   claim succeeds == (@width == other.width)
+  claim if fails {
+    fails :mixed_widths(expected, other.width) and expected == @width
+  }
+
   claim if succeeds {
     result == every x in 0..1 << 128 {
       if @holds(x) { other.holds(x) }
@@ -188,6 +216,10 @@ pub fn PrefixSet.is_subset_of(self, other: PrefixSet) -> Bool fails Problem {
 // Says whether some address is in both sets.
 pub fn PrefixSet.overlaps(self, other: PrefixSet) -> Bool fails Problem {
   claim succeeds == (@width == other.width)
+  claim if fails {
+    fails :mixed_widths(expected, other.width) and expected == @width
+  }
+
   claim if succeeds {
     result == any x in 0..1 << 128 { @holds(x) and other.holds(x) }
   }
@@ -205,6 +237,7 @@ pub data Cover { blocks: List<Prefix>, added: Nat }
 // For a set of n blocks, the time grows as n times the smaller of `limit` and `n - limit`.
 pub fn PrefixSet.cover(self, limit: Int) -> Cover fails Problem {
   claim succeeds == (limit >= 1 or (limit == 0 and @is_empty()))
+  claim if fails { fails :limit_too_low(limit) }
   claim if succeeds {
     result.blocks.size <= limit
       and prefix.are_in_order(result.blocks, @width)

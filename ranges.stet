@@ -15,6 +15,7 @@ pub data Range { first: Address, last: Address } where first <= last
 pub fn Range.new(first: Address, last: Address) -> Range fails Problem {
   claim succeeds == (first <= last)
   claim if succeeds { result.first == first and result.last == last }
+  claim if fails { fails :backwards(first, last) }
 
   if first > last { fail :backwards(first, last) }
   Range { first, last }

@@ -1,0 +1,57 @@
+// Each message comes from a real refusal, and its numbers differ, so that a swap would show.
+
+import prefixset { Prefix, PrefixSet, Problem, Range }
+import u128 { wrap }
+import ./model { range }
+
+fn message<T>(call: fn() -> T fails Problem) -> Text {
+  _ = call() catch problem { return "{problem}" }
+  panic("the call wasn't refused")
+}
+
+test "an address that's too wide is named with the width" {
+  expected = "the address 300 doesn't fit in 8 bits"
+  expect message(() => Prefix.new(8, wrap(300), 6)) == expected
+  expect message(() => Prefix.containing(8, wrap(300), 6)) == expected
+  expect message(() => PrefixSet.of_ranges(8, [range(1, 2), range(250, 300)])) == expected
+}
+
+test "a message gives all 128 bits of an address" {
+  expect message(() => Prefix.new(127, u128.max_value, 127))
+    == "the address 340282366920938463463374607431768211455 doesn't fit in 127 bits"
+}
+
+test "a bad length is named with the longest that's allowed" {
+  length = each(Int.min_value(), -1, 33, 129, Int.max_value())
+  expected = "a prefix's length must be from 0 to 32, but is {length}"
+  expect message(() => Prefix.new(32, wrap(7), length)) == expected
+  expect message(() => Prefix.containing(32, wrap(7), length)) == expected
+}
+
+test "a misaligned address is named with the prefix's length" {
+  expect message(() => Prefix.new(8, wrap(17), 3))
+    == "the address 17 has bits set after a prefix of length 3"
+}
+
+test "a backwards range is named by its start and then its end" {
+  expect message(() => Range.new(wrap(9), wrap(4)))
+    == "a range starts at 9, which is after its end at 4"
+}
+
+test "mixed widths are named with the set's own first" {
+  expected = "expected a width of 32 bits, but found 128"
+  parts = [Prefix.new(32, u128.zero, 8), Prefix.new(128, u128.zero, 8)]
+  expect message(() => PrefixSet.of_prefixes(32, parts)) == expected
+  expect message(() => PrefixSet.full(32).union(PrefixSet.full(128))) == expected
+}
+
+test "a limit that's too low is named" {
+  limit = each(Int.min_value(), -3, 0)
+  expect message(() => PrefixSet.full(8).cover(limit))
+    == "the set can't be covered by {limit} blocks"
+}
+
+test "a prefix with several faults is refused for its length, and then for its address's size" {
+  expect Prefix.new(8, wrap(301), 9) fails :bad_length(9, 8)
+  expect Prefix.new(8, wrap(301), 4) fails :too_wide(_, 8)
+}
