@@ -94,6 +94,7 @@ These hold for every width and every set.
 ## What's only tested
 
 - The wording of a `Problem`'s message, and how a prefix prints.
+- That the example above prints what it says, which test/readme.sh checks in a new project.
 
 The tests in tests/ also compare the package with plain models, and test/large.stet checks and times
 it on a million prefixes.
