@@ -79,9 +79,9 @@ These hold for every width and every set.
   right addresses, and `has`, `is_empty`, `is_subset_of` and `overlaps` answer truly.
 - `count` is exact.
 - `blocks` holds just the set's addresses, in ascending order and with no overlap. No list of blocks
-  that holds just those addresses is shorter.
+  that holds just those addresses is shorter, and no list of ranges is shorter than `ranges`.
 - Two sets are equal just if they have the same width and addresses, and so are two prefixes. Equal
-  sets list the same blocks.
+  sets list the same blocks, and get the same cover for a limit.
 - A cover keeps to its limit and contains every original address, and its blocks ascend and never
   overlap. `added` is exactly the number of other addresses in it. No list of blocks within the limit
   that contains the set adds fewer.

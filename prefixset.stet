@@ -338,3 +338,17 @@ pub proof fn cover_loads_back(set: PrefixSet, limit: Int) {
     blocks.merged_is_unique(set.width, listed, found.blocks)
   }
 }
+
+// No list of ranges that holds just a set's addresses is shorter than the set's own.
+pub proof fn ranges_are_fewest(set: PrefixSet, rival: [Range]) {
+  require every x in 0..1 << 128 { ranges.holds(rival, x) == set.holds(x) }
+  claim set.ranges.size <= rival.size
+
+  ranges.canonical_is_fewest(set.ranges, rival)
+}
+
+// Where several covers are equally tight, how a set was built doesn't decide which one it gets.
+pub proof fn equal_sets_same_cover(a: PrefixSet, b: PrefixSet, limit: Int) {
+  require a == b
+  claim if a.cover(limit) returns first and b.cover(limit) returns second { first == second }
+}

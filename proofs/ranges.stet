@@ -36,3 +36,17 @@ pub proof fn canonical_is_unique(a: [Range], b: [Range]) {
     canonical_is_unique(a[1..], b[1..])
   }
 }
+
+// There's a gap before each range, so any other list has to start a range there too.
+pub proof fn canonical_is_fewest(ranges: [Range], rival: [Range]) {
+  require is_canonical(ranges), every x in 0..1 << 128 { holds(rival, x) == holds(ranges, x) }
+  claim ranges.size <= rival.size
+
+  spec starts = rival.map(other => other.start())
+  prove every range in ranges { starts.has(range.start()) } by {
+    prove holds(ranges, range.start()) and not holds(ranges, range.start() - 1)
+    prove holds(rival, range.start()) and not holds(rival, range.start() - 1)
+  }
+
+  pigeonhole(ranges, range => range.start(), starts)
+}
