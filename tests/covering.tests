@@ -116,6 +116,18 @@ test "the two ends of the widest space are covered by all of it" {
   expect "{cover.added}" == "340282366920938463463374607431768211454"
 }
 
+// No proof covers the stack, so this makes the cover's recursion as deep as it can be.
+test "a set that forks at each of 128 bits is covered" {
+  singles = List.filled_by(128, bit => Prefix.new(128, wrap(1).shl(bit), 128))
+  set = PrefixSet.of_prefixes(128, singles)
+  for limit in 1..128 {
+    // The cheapest way to save blocks is to join the lowest addresses.
+    joined = 129 - limit
+    expect checked_cover(set, limit).blocks
+      == [Prefix.new(128, u128.zero, 128 - joined)] + singles[joined..]
+  }
+}
+
 test "a cover is as tight wherever its set lies in 128 bits" (
   runs: List<Run>,
   base: U128,
