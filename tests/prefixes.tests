@@ -16,6 +16,14 @@ test "the widest and narrowest blocks" {
   expect "{Prefix.new(0, u128.zero, 0)}" == "0x0/0"
 }
 
+test "a prefix prints enough digits for any address of its width" {
+  expect "{Prefix.new(4, wrap(8), 1)}" == "0x8/1"
+  expect "{Prefix.new(5, wrap(8), 2)}" == "0x08/2"
+  expect "{Prefix.new(65, wrap(0xab), 65)}" == "0x000000000000000ab/65"
+  expect "{Prefix.new(128, U128 { high: 0x2001_0db8_0000_0000, low: 0xf0 }, 124)}"
+    == "0x20010db80000000000000000000000f0/124"
+}
+
 test "a prefix that names no block is refused" {
   expect Prefix.new(8, wrap(0), 9) fails :bad_length(9, 8)
   expect Prefix.new(8, wrap(0), -1) fails :bad_length(-1, 8)
