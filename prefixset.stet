@@ -270,8 +270,6 @@ pub fn PrefixSet.cover(self, limit: Int) -> Cover fails Problem {
     if rival.size <= limit and @is_covered_by(rival) {
       @count_added_by(chosen) <= @count_added_by(rival)
     }
-  } by {
-    prove cover.covers(rival, exact)
   }
 
   prove every rival: List<Prefix> {

@@ -32,13 +32,9 @@ pub proof fn seams_stop_merging(parts: [Range], width: Int, listed: [Prefix]) {
       any block in listed { block.encloses(other) }
     }
   } by {
-    prove prefix.holds(listed, other.start())
     prove every block in listed { not other.crosses(block.start()) }
     prove every block in listed {
       if block.holds(other.start()) { block.encloses(other) }
-    } by {
-      prove not prefix.holds(listed, block.end())
-        or any next in listed { next.start() == block.end() }
     }
   }
 }
@@ -62,7 +58,6 @@ proof fn rival_starts_there_too(width: Int, listed: [Prefix], rival: [Prefix], b
   claim any other in rival { other.start() == block.start() and block.encloses(other) }
 
   prove prefix.holds(listed, block.start()) and prefix.holds(rival, block.start())
-  prove every other in rival { fill(listed, other) }
 }
 
 // Some addresses have just one list of blocks that are in order and couldn't merge.
@@ -72,6 +67,8 @@ pub proof fn merged_is_unique(width: Int, a: [Prefix], b: [Prefix]) {
   claim a == b
 
   prove every block in a { b.has(block) } by { both_have(width, a, b, block) }
+
+  // The same holds the other way around, so the lists could only differ in their order.
   prove every block in b { a.has(block) } by { both_have(width, b, a, block) }
 
   order_is_unique(width, a, b)
@@ -84,9 +81,6 @@ proof fn both_have(width: Int, a: [Prefix], b: [Prefix], block: Prefix) {
 
   rival_starts_there_too(width, a, b, block)
   prove fill(b, block)
-  prove any other in b {
-    other.start() == block.start() and other.end() == block.end()
-  }
 }
 
 proof fn order_is_unique(width: Int, a: [Prefix], b: [Prefix]) {
@@ -94,10 +88,5 @@ proof fn order_is_unique(width: Int, a: [Prefix], b: [Prefix]) {
   require every block in a { b.has(block) }, every block in b { a.has(block) }
   claim a == b
 
-  if a.size > 0 { prove b.has(a[0]) }
-  if b.size > 0 { prove a.has(b[0]) }
-  if a.size > 0 and b.size > 0 {
-    prove a[0] == b[0]
-    order_is_unique(width, a[1..], b[1..])
-  }
+  if a.size > 0 and b.size > 0 { order_is_unique(width, a[1..], b[1..]) }
 }

@@ -14,7 +14,6 @@ proof fn no_rival_spares_more(plan: Plan, rival: [Prefix], limit: Int) {
   claim count_inside(rival, plan.hull) >= plan.hull.size() - plan.spared(limit)
 
   hull = plan.hull
-  count_is_bounded(hull.start(), hull.end(), x => holds(rival, x))
   if plan.halves is some(halves) and not (any other in rival { other.encloses(hull) }) {
     (lower, upper) = (halves.lower, halves.upper)
     halves_share_no_block(hull, halves, rival)
@@ -126,6 +125,8 @@ proof fn joined_covers_stay_merged(hull: Prefix, halves: Halves, lower: [Prefix]
   claim are_merged(lower + upper)
 
   count_is_bounded(hull.start(), hull.end(), x => holds(lower + upper, x))
+
+  // A block that crosses the middle has the whole hull in it, so this rules those out.
   prove not fill(lower + upper, hull)
   prove every other: Prefix {
     if fill(lower + upper, other) { fill(lower, other) or fill(upper, other) }

@@ -16,17 +16,4 @@ proof fn extra_counts_as_added(set: PrefixSet, parts: [Prefix], extra: PrefixSet
   }
 
   claim count_in(0, 1 << 128, x => extra.holds(x)) == set.count_added_by(parts)
-
-  counting.count_grows(
-    0,
-    1 << 128,
-    x => extra.holds(x),
-    x => prefix.holds(parts, x) and not set.holds(x),
-  )
-  counting.count_grows(
-    0,
-    1 << 128,
-    x => prefix.holds(parts, x) and not set.holds(x),
-    x => extra.holds(x),
-  )
 }

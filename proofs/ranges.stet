@@ -45,7 +45,6 @@ pub proof fn canonical_is_fewest(ranges: [Range], rival: [Range]) {
   spec starts = rival.map(other => other.start())
   prove every range in ranges { starts.has(range.start()) } by {
     prove holds(ranges, range.start()) and not holds(ranges, range.start() - 1)
-    prove holds(rival, range.start()) and not holds(rival, range.start() - 1)
   }
 
   pigeonhole(ranges, range => range.start(), starts)
