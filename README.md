@@ -91,10 +91,20 @@ These hold for every width and every set.
   the values that were refused.
 - Every call ends, and no arithmetic overflows.
 
+The proofs are about calls that return or are refused, and they take the claims of Stet's `u128` and
+`big` as given. They say nothing of time or memory, so a huge set can still run out of memory.
+
+## What's checked at run time
+
+- A width outside 0 to 128 panics. So does a backwards range that's written as `Range { first, last }`
+  and not built by `Range.new`.
+- `blocks` and `cover` recurse about once for each bit of the width, and would panic if the stack
+  ran out. The tests run both at their deepest.
+
 ## What's only tested
 
 - The wording of a `Problem`'s message, and how a prefix prints.
 - That the example above prints what it says, which test/readme.sh checks in a new project.
 
-The tests in tests/ also compare the package with plain models, and test/large.stet checks and times
-it on a million prefixes.
+The tests in tests/ also compare the package with plain models, and test/large.stet checks its answers
+on a million prefixes. That script prints its times, but no test fails if the package gets slower.

@@ -1,4 +1,6 @@
 import prefixset { Prefix, PrefixSet, Range }
+import sim
+import tasks
 import u128 { wrap }
 import ./model { Run, from_members, members, model_of, range, set_of, small_width }
 
@@ -34,4 +36,9 @@ test "parts that don't fit the set are refused" {
   expect Range.new(wrap(5), wrap(5)) == range(5, 5)
   expect PrefixSet.of_ranges(8, [range(0, 1), range(250, 256)]) fails :too_wide(_, 8)
   expect PrefixSet.of_prefixes(32, [Prefix.new(128, u128.zero, 8)]) fails :mixed_widths(32, 128)
+}
+
+test "a backwards range that skips Range.new panics" {
+  sim.allow_panics(1)
+  expect tasks.isolated(() => range(5, 4)) fails tasks.StopReport { reason: :panic, .. }
 }
