@@ -105,6 +105,9 @@ The proofs are about calls that return or are refused, and they take the claims 
 
 - The wording of a `Problem`'s message, and how a prefix prints.
 - That the example above prints what it says, which test/readme.sh checks in a new project.
+- That building, `has`, the algebra, `blocks`, and a cover whose limit is near 1 or near n don't take
+  quadratic time, which tests/growth.tests checks on 300,000 blocks.
 
 The tests in tests/ also compare the package with plain models, and test/large.stet checks its answers
-on a million prefixes. That script prints its times, but no test fails if the package gets slower.
+on a million prefixes. That script prints its times, but no test fails if the package only gets a few
+times slower, or uses more memory.

@@ -1,0 +1,40 @@
+// No claim covers time, so these check how it grows. A test fails if it takes too many steps, and
+// each of these is large enough that it would if its work grew as the square of the set's size.
+
+import prefixset { PrefixSet }
+import u128 { wrap }
+import ./model { range }
+
+const size = 300_000
+
+// Every third address from `first`, so that each is a block by itself. The order is scrambled, to
+// give the sort some work.
+fn spaced(first: Int) -> PrefixSet {
+  PrefixSet.of_ranges(32, List.filled_by(size, at => {
+    address = first + 3 * (at * 7919 % size)
+    range(address, address)
+  }))
+}
+
+test "a large set is quick to search" {
+  set = spaced(0)
+  for at in 0..3 * size { expect set.has(wrap(at)) == (at % 3 == 0) }
+}
+
+test "large sets are quick to combine and list" {
+  (a, b) = (spaced(0), spaced(1))
+  either = a.union(b)
+  expect "{either.count()}" == "{2 * size}"
+  expect either.intersection(a) == a and either.difference(a) == b
+  expect a.blocks().size == size
+}
+
+test "a large set is quick to cover with very few blocks" {
+  // The last address is 899,997, which is just under 2^19 + 2^18 + 2^17.
+  expect "{spaced(0).cover(3).blocks}" == "[0x00000000/13, 0x00080000/14, 0x000c0000/15]"
+}
+
+test "a large set is quick to cover with nearly all of its blocks" {
+  // Joining 0 and 3 saves one block, by adding 1 and 2.
+  expect "{spaced(0).cover(size - 1).added}" == "2"
+}
