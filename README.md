@@ -24,9 +24,13 @@ fn main() {
 }
 ```
 
-A width is from 0 to 128 bits. An address is a `U128` whose low `width` bits are used, and
-`u128.wrap` makes one from an integer. Counts are `big.Nat`s, since a set can have 2^128 addresses.
-demo/main.stet is a longer program, which fits an IPv4 blocklist into a small firewall.
+A width is from 0 to 128 bits. An address is a `U128` that's less than 2^`width`. A larger one isn't
+cut down to fit: it's refused when you build with it, and `has` returns false for it. `u128.wrap`
+makes an address from an integer, but sets all the high bits of a negative one, so for a signed
+64-bit key write `u128.wrap(u64.wrap(key))`.
+
+Counts are `big.Nat`s, since a set can have 2^128 addresses. demo/main.stet is a longer program,
+which fits an IPv4 blocklist into a small firewall.
 
 | Call | What it gives |
 |-|-|
