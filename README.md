@@ -67,12 +67,18 @@ set from one list, and not by a `union` for each part. With a million prefixes, 
 An exact cover costs more. For a set of n blocks, its time grows as n times the smaller of `limit`
 and `n - limit`, so a limit near half of a very large set is slow.
 
-| Blocks | Limit | Time | The program's memory |
-|-:|-:|-:|-:|
-| 100,000 | 1,000 | 0.4 s | 60 MB |
-| 100,000 | 50,000 | 5 s | 85 MB |
-| 1,000,000 | 1,000 | 3 s | 600 MB |
-| 1,000,000 | 10,000 | 21 s | 700 MB |
+Its memory depends on the set's shape as well as on n. **A range that isn't aligned is many blocks:**
+about 110 for a long one in 128 bits. So check `blocks().size` before you cover a large set of ranges.
+
+| The set | Blocks | Limit | Time | The program's memory |
+|-|-:|-:|-:|-:|
+| Scattered prefixes | 100,000 | 1,000 | 0.4 s | 60 MB |
+| Scattered prefixes | 100,000 | 50,000 | 5 s | 85 MB |
+| Scattered prefixes | 1,000,000 | 1,000 | 3 s | 600 MB |
+| Scattered prefixes | 1,000,000 | 10,000 | 21 s | 700 MB |
+| Prefixes in runs that fork at nearly every bit of 128 | 1,000,000 | 1,000 | 3 s | 1.9 GB |
+| 9,000 long ranges in 128 bits | 1,000,000 | 1,000 | 3 s | 1.2 GB |
+| 100,000 long ranges in 128 bits | 11,000,000 | 10 | 4 s | 5 GB |
 
 ## What's proved
 
