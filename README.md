@@ -25,7 +25,7 @@ fn main() {
 ```
 
 A width is from 0 to 128 bits. An address is a `U128` that's less than 2^`width`. A larger one isn't
-cut down to fit: it's refused when you build with it, and `has` returns false for it. `u128.wrap`
+cut down to fit: it's refused, whether you build with it or look it up with `has`. `u128.wrap`
 makes an address from an integer, but sets all the high bits of a negative one, so for a signed
 64-bit key write `u128.wrap(u64.wrap(key))`.
 
@@ -49,7 +49,7 @@ A call that's refused fails with a `Problem`:
 
 | Problem | When |
 |-|-|
-| `:too_wide` | A prefix or a range has an address that doesn't fit the width. |
+| `:too_wide` | A prefix or a range has an address that doesn't fit the width, or `has` is asked about one. |
 | `:bad_length` | A prefix's length is negative, or more than its width. |
 | `:misaligned` | `Prefix.new` is given bits after the prefix, as in 10.1.2.3/8. |
 | `:backwards` | `Range.new` is given a `first` that's after `last`. |
@@ -87,6 +87,8 @@ These hold for every width and every set.
 - A prefix holds just the addresses that share its leading bits.
 - A set holds just the addresses that it was built from. Each operation of the algebra gives just the
   right addresses, and `has`, `is_empty`, `is_subset_of` and `overlaps` answer truly.
+- For any address, either a set and its complement both refuse it as too wide, or exactly one of them
+  has it.
 - `count` is exact.
 - `blocks` holds just the set's addresses, in ascending order and with no overlap. No list of blocks
   that holds just those addresses is shorter, and no list of ranges is shorter than `ranges`.

@@ -74,10 +74,16 @@ pub fn Prefix.last(self) -> Address {
   plus(@first, @span())
 }
 
-pub fn Prefix.has(self, member: Address) -> Bool {
-  claim result == @holds(member.value())
-  claim result == agree_above(@start(), member.value(), @free_bits())
+// Says whether an address is in the block. It fails if the address is too wide.
+pub fn Prefix.has(self, member: Address) -> Bool fails Problem {
+  claim succeeds == (member.value() < 1 << @width)
+  claim if fails { fails :too_wide(member, width) and width == @width }
+  claim if succeeds { result == @holds(member.value()) }
+  claim if succeeds {
+    result == agree_above(@start(), member.value(), @free_bits())
+  }
 
+  if member > highest(@width) { fail :too_wide(member, @width) }
   @first <= member and member <= @last()
 }
 

@@ -92,10 +92,14 @@ pub fn PrefixSet.is_empty(self) -> Bool {
   @ranges.is_empty()
 }
 
-// Says whether an address is in the set. One that's too wide for the set is not in it.
-pub fn PrefixSet.has(self, member: Address) -> Bool {
-  claim result == @holds(member.value())
+// Says whether an address is in the set. One that's too wide is refused, since it was probably
+// converted wrongly, and an answer of false would let it through a blocklist.
+pub fn PrefixSet.has(self, member: Address) -> Bool fails Problem {
+  claim succeeds == (member.value() < 1 << @width)
+  claim if fails { fails :too_wide(member, width) and width == @width }
+  claim if succeeds { result == @holds(member.value()) }
 
+  if member > highest(@width) { fail :too_wide(member, @width) }
   ranges.has(@ranges, member)
 }
 
@@ -281,7 +285,7 @@ pub fn PrefixSet.cover(self, limit: Int) -> Cover fails Problem {
   Cover { blocks: chosen, added: extra.count() }
 }
 
-// Claims treat an address as a whole number. This is `has` for such a number.
+// Claims treat an address as a whole number. This says whether the set has such a number.
 pub spec fn PrefixSet.holds(self, x: Int) -> Bool { ranges.holds(@ranges, x) }
 
 // Whether some blocks hold all of the set's addresses and no others.
@@ -312,8 +316,19 @@ pub proof fn same_addresses_same_blocks(a: PrefixSet, b: PrefixSet) {
 // Equal sets have the same width and addresses, so `==` never hides a difference.
 pub proof fn equal_sets_same_addresses(a: PrefixSet, b: PrefixSet) {
   require a == b
-  claim a.width == b.width and every member: Address { a.has(member) == b.has(member) }
+  claim a.width == b.width and every member: Address {
+    if a.has(member) returns answer { b.has(member) returns answer } else { b.has(member) fails _ }
+  }
+
   claim every x in 0..1 << 128 { a.holds(x) == b.holds(x) }
+}
+
+// No address slips between a set and its complement: both refuse it, or exactly one has it.
+pub proof fn one_side_has_it_or_both_refuse(set: PrefixSet, member: Address) {
+  claim if set.complement() returns rest {
+    (set.has(member) fails :too_wide(_, _) and rest.has(member) fails :too_wide(_, _))
+      or (set.has(member) returns inside and rest.has(member) returns outside and inside != outside)
+  }
 }
 
 // Prefixes are equal just if they have the same width and addresses. That's what makes two equal

@@ -27,13 +27,14 @@ test "a set reaches both ends of the widest space" {
 }
 
 test "a set has no address outside its width" {
-  expect PrefixSet.full(8).has(wrap(255)) and not PrefixSet.full(8).has(wrap(256))
+  expect PrefixSet.full(8).has(wrap(255))
+  expect PrefixSet.full(8).has(wrap(256)) fails :too_wide(_, 8)
   expect PrefixSet.empty(8) != PrefixSet.empty(9)
 }
 
 test "a negative 64-bit key is an address only once it's made unsigned" {
   key = each(Int.min_value(), -5, -1)
-  expect not PrefixSet.full(64).has(wrap(key))
+  expect PrefixSet.full(64).has(wrap(key)) fails :too_wide(_, 64)
   expect Prefix.new(64, wrap(key), 64) fails :too_wide(_, 64)
   expect PrefixSet.full(64).has(wrap(u64.wrap(key)))
 }
