@@ -43,7 +43,7 @@ which fits an IPv4 blocklist into a small firewall.
 | `has(address)`, `is_empty()`, `is_subset_of`, `overlaps`, `==` | A Bool. |
 | `count()` | The number of addresses. |
 | `blocks()`, `ranges` | The fewest blocks, or the fewest ranges, in ascending order. |
-| `cover(limit)` | At most `limit` `blocks`, and the number of addresses that they `added`. |
+| `cover(limit)` | At most `limit` `blocks`, and the number of addresses that they `added`. It adds the fewest, and a tie goes to fewer blocks. |
 
 A call that's refused fails with a `Problem`:
 
@@ -96,7 +96,8 @@ These hold for every width and every set.
   sets list the same blocks, and get the same cover for a limit.
 - A cover keeps to its limit and contains every original address, and its blocks ascend and never
   overlap. `added` is exactly the number of other addresses in it. No list of blocks within the limit
-  that contains the set adds fewer.
+  that contains the set adds fewer, and none that adds as few is shorter. So raising the limit gives
+  more blocks only if they add fewer addresses.
 - A cover's blocks are the fewest that hold its own addresses, and a set that's built from them lists
   the same blocks.
 - A call fails just in the cases that the table of problems lists. It names the right `Problem`, with

@@ -27,3 +27,12 @@ pub proof fn count_grows(from: Int, to: Int, fewer: fn(Int) -> Bool, more: fn(In
   claim count_in(from, to, x => more(x) and not fewer(x))
     == count_in(from, to, more) - count_in(from, to, fewer)
 }
+
+pub proof fn equal_counts_agree(from: Int, to: Int, fewer: fn(Int) -> Bool, more: fn(Int) -> Bool) {
+  require from <= to, count_in(from, to, fewer) == count_in(from, to, more)
+  require every x in from..to {
+    if fewer(x) { more(x) }
+  }
+
+  claim every x in from..to { fewer(x) == more(x) }
+}

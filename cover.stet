@@ -1,4 +1,4 @@
-// Finds the tightest cover that has a limited number of blocks.
+// Finds the tightest cover that has a limited number of blocks. A tie goes to the one with fewer.
 //
 // A set's blocks are the leaves of a binary tree, in which each fork is the smallest block around
 // the leaves below it. A cover either takes a fork whole, or shares its limit between the fork's
@@ -10,8 +10,9 @@ part proofs/cover
 
 import u128 { U128 }
 import ./address { Width, minus, one, plus }
+import ./blocks as listing
 import ./counting { count_grows, count_is_bounded, count_splits }
-import ./prefix { Prefix, are_in_order, are_merged, count_held, fill, holds }
+import ./prefix { Prefix, are_in_order, are_merged, count_held, fill, hold_the_same, holds }
 import ./ranges { Range }
 
 // How to cover `block_count` neighboring blocks, which `hull` is the smallest block around.
@@ -25,6 +26,7 @@ type Plan {
 }
   claim 1 <= @lowest_limit < @lowest_limit + @choices.size <= @block_count + 1
   claim every choice in @choices { choice.spared.value() < @hull.size() }
+  claim every at, choice in @choices { 1 <= choice.used <= @lowest_limit + at }
   claim if @halves is some(halves) {
     @is_built_from(halves)
   } else {
@@ -33,30 +35,31 @@ type Plan {
 
 type Halves { lower: Plan, upper: Plan }
 
-// The best cover for one limit. It leaves out `spared` addresses of the hull, by giving
-// `lower_limit` blocks to the lower half and the rest to the upper one. If it can't spare any, it
-// takes the hull whole.
-type Choice { spared: U128, lower_limit: Size }
+// The best cover for one limit. It leaves out `spared` addresses of the hull with `used` blocks. If
+// it can't spare any, it takes the hull whole. The tables are most of a cover's memory, so they
+// don't keep a choice's split, which is found again if the choice is taken.
+type Choice { spared: U128, used: Size }
 
-const whole_hull = Choice { spared: u128.zero, lower_limit: 0 }
+const whole_hull = Choice { spared: u128.zero, used: 1 }
 
 // The limit on the whole cover, and how many more blocks than that the set has.
 type Budget { limit: Size, excess: Size }
 
-// Returns at most `limit` blocks that hold all of `blocks`, and as few addresses as possible.
+// Returns at most `limit` blocks that hold all of `blocks`, and as few addresses as possible. No
+// shorter list holds as few.
 pub fn tightest(width: Width, blocks: [Prefix], limit: Int) -> List<Prefix> {
-  proved require are_in_order(blocks, width) and limit >= min(blocks.size, 1)
+  proved require are_in_order(blocks, width) and are_merged(blocks) and limit >= min(blocks.size, 1)
   claim are_in_order(result, width) and result.size <= limit and covers(result, blocks)
-  claim if are_merged(blocks) { are_merged(result) }
+  claim are_merged(result)
   claim every rival: List<Prefix> {
-    if rival.size <= limit and covers(rival, blocks) { total_size(result) <= total_size(rival) }
+    if rival.size <= limit and covers(rival, blocks) { is_no_worse(result, rival) }
   }
 
   if blocks.size <= limit {
     prove every rival: List<Prefix> {
-      if covers(rival, blocks) { total_size(blocks) <= total_size(rival) }
+      if covers(rival, blocks) { is_no_worse(blocks, rival) }
     } by {
-      count_grows(0, 1 << 128, x => holds(blocks, x), x => holds(rival, x))
+      exact_cover_is_best(width, blocks, rival)
     }
 
     return blocks
@@ -65,9 +68,9 @@ pub fn tightest(width: Width, blocks: [Prefix], limit: Int) -> List<Prefix> {
   plan = Plan.of(width, blocks, Budget { limit, excess: blocks.size - limit })
   chosen = plan.cover(limit)
   prove every rival: List<Prefix> {
-    if rival.size <= limit and covers(rival, blocks) { total_size(chosen) <= total_size(rival) }
+    if rival.size <= limit and covers(rival, blocks) { is_no_worse(chosen, rival) }
   } by {
-    no_rival_spares_more(plan, rival, limit)
+    no_rival_does_better(plan, rival, limit)
     only_the_hull_counts(plan.hull, chosen, rival)
   }
 
@@ -140,7 +143,7 @@ fn Plan.join(hull: Prefix, block_count: Size, take halves: Halves, budget: Budge
   for limit in lowest_limit..highest_limit + 1 {
     invariant choices.size == limit - lowest_limit
 
-    choices.push(if limit == 1 { whole_hull } else { halves.best_split(hull, limit) })
+    choices.push(if limit == 1 { whole_hull } else { halves.best_choice(hull, limit) })
   }
 
   Plan { hull, block_count, lowest_limit, choices, halves: Box.of(halves) }
@@ -154,29 +157,45 @@ fn Plan.choice(self, limit: Size) -> Choice {
   @choices[limit - @lowest_limit]
 }
 
-// Tries every way to share a limit between the halves. Nearly all of a large cover's time goes
-// here.
-fn Halves.best_split(self, hull: Prefix, limit: Size) -> Choice {
-  proved require @divide(hull)
-  proved require @lower.lowest_limit + @upper.lowest_limit
-    <= limit
-    <= @lower.highest_limit() + @upper.highest_limit()
+// Works out one entry of a fork's table.
+fn Halves.best_choice(self, hull: Prefix, limit: Size) -> Choice {
+  proved require @divide(hull) and @can_share(limit)
   claim @is_best(hull, limit, result)
 
-  from = max(@lower.lowest_limit, limit - @upper.highest_limit())
-  to = min(@lower.highest_limit(), limit - @upper.lowest_limit)
-  var best = from, most_spared = @spared_inside(limit, from)
-  for lower_limit in from + 1..to + 1 {
-    invariant from <= best <= to and most_spared.value() == @spared(limit, best)
-    invariant every tried in from..lower_limit { @spared(limit, tried) <= most_spared.value() }
-
-    spared = @spared_inside(limit, lower_limit)
-    if spared > most_spared { (best, most_spared) = (lower_limit, spared) }
-  }
+  lower_limit = @best_split(limit)
 
   // Any split also spares the addresses that are in neither half's own hull.
   outside = minus(minus(minus(hull.span(), @lower.hull.span()), @upper.hull.span()), one)
-  Choice { spared: plus(most_spared, outside), lower_limit: best }
+  spared = plus(@spared_inside(limit, lower_limit), outside)
+  if spared == u128.zero { return whole_hull }
+  Choice { spared, used: @used_inside(limit, lower_limit) }
+}
+
+// Tries every way to share a limit between the halves, and returns the lower half's share in the
+// best one. Nearly all of a large cover's time goes here.
+fn Halves.best_split(self, limit: Size) -> Size {
+  proved require @can_share(limit) and @lower.hull.end() <= @upper.hull.start()
+  claim @is_best_split(limit, result)
+
+  from = max(@lower.lowest_limit, limit - @upper.highest_limit())
+  to = min(@lower.highest_limit(), limit - @upper.lowest_limit)
+  var best = from
+  var most_spared = @spared_inside(limit, from)
+  var fewest_used = @used_inside(limit, from)
+  for lower_limit in from + 1..to + 1 {
+    invariant from <= best <= to and most_spared.value() == @spared(limit, best)
+    invariant fewest_used == @used(limit, best)
+    invariant every tried in from..lower_limit { not @beats(limit, tried, best) }
+
+    spared = @spared_inside(limit, lower_limit)
+    if spared < most_spared { continue }
+    used = @used_inside(limit, lower_limit)
+    if spared > most_spared or used < fewest_used {
+      (best, most_spared, fewest_used) = (lower_limit, spared, used)
+    }
+  }
+
+  best
 }
 
 // Counts the addresses that a split spares inside the halves' own hulls.
@@ -186,18 +205,27 @@ inline fn Halves.spared_inside(self, limit: Int, lower_limit: Int) -> U128 {
   plus(@lower.choice(lower_limit).spared, @upper.choice(limit - lower_limit).spared)
 }
 
+// Counts the blocks that a split uses, which may be fewer than its limit.
+inline fn Halves.used_inside(self, limit: Int, lower_limit: Int) -> Int {
+  proved require @can_split(limit, lower_limit)
+
+  @lower.choice(lower_limit).used + @upper.choice(limit - lower_limit).used
+}
+
 // Follows the choices down the tree, and returns the blocks that they take.
 fn Plan.cover(self, limit: Size) -> List<Prefix> {
   proved require @has_limit(limit)
-  claim are_in_order(result, @hull.width) and are_merged(result) and result.size <= limit
+  claim are_in_order(result, @hull.width) and are_merged(result) and result.size == @used(limit)
   claim every block in result { @hull.encloses(block) }
   claim @is_covered_by(result)
   claim count_inside(result, @hull) <= @hull.size() - @spared(limit)
 
   choice = @choice(limit)
   if @halves is some(halves) and choice.spared != u128.zero {
-    lower = halves.lower.cover(choice.lower_limit)
-    upper = halves.upper.cover(limit - choice.lower_limit)
+    prove halves.is_best(@hull, limit, choice)
+    lower_limit = halves.best_split(limit)
+    lower = halves.lower.cover(lower_limit)
+    upper = halves.upper.cover(limit - lower_limit)
     proof joined_covers_add_up(@hull, halves, lower, upper)
     proof joined_covers_stay_merged(@hull, halves, lower, upper)
     return lower + upper
@@ -218,6 +246,12 @@ pub spec fn covers(outer: [Prefix], inner: [Prefix]) -> Bool {
 
 // The number of addresses that some blocks hold, counting each once.
 pub spec fn total_size(blocks: [Prefix]) -> Int { count_held(blocks, 0, 1 << 128) }
+
+// Whether some blocks hold fewer addresses than a rival's, or as many in a list that's no longer.
+pub spec fn is_no_worse(blocks: [Prefix], rival: [Prefix]) -> Bool {
+  total_size(blocks) < total_size(rival)
+    or (total_size(blocks) == total_size(rival) and blocks.size <= rival.size)
+}
 
 spec fn count_inside(blocks: [Prefix], hull: Prefix) -> Int {
   count_held(blocks, hull.start(), hull.end())
@@ -250,6 +284,10 @@ spec fn Plan.spared(self, limit: Int) -> Int {
   if @has_limit(limit) { @choices[limit - @lowest_limit].spared.value() } else { 0 }
 }
 
+spec fn Plan.used(self, limit: Int) -> Int {
+  if @has_limit(limit) { @choices[limit - @lowest_limit].used } else { 0 }
+}
+
 spec fn Plan.fits(self, budget: Budget) -> Bool {
   @lowest_limit == max(1, @block_count - budget.excess)
     and @lowest_limit + @choices.size - 1 == min(@block_count, budget.limit)
@@ -279,6 +317,13 @@ spec fn Halves.divide(self, hull: Prefix) -> Bool {
     and @upper.hull.width == hull.width
 }
 
+// Whether the halves' tables have some split of a limit.
+spec fn Halves.can_share(self, limit: Int) -> Bool {
+  @lower.lowest_limit + @upper.lowest_limit
+    <= limit
+    <= @lower.highest_limit() + @upper.highest_limit()
+}
+
 spec fn Halves.can_split(self, limit: Int, lower_limit: Int) -> Bool {
   @lower.has_limit(lower_limit) and @upper.has_limit(limit - lower_limit)
 }
@@ -287,14 +332,31 @@ spec fn Halves.spared(self, limit: Int, lower_limit: Int) -> Int {
   @lower.spared(lower_limit) + @upper.spared(limit - lower_limit)
 }
 
-// Whether a choice says truly what it spares, and no other split of its limit spares more.
+spec fn Halves.used(self, limit: Int, lower_limit: Int) -> Int {
+  @lower.used(lower_limit) + @upper.used(limit - lower_limit)
+}
+
+// Whether one split of a limit spares more than another, or as many with fewer blocks.
+spec fn Halves.beats(self, limit: Int, split: Int, other: Int) -> Bool {
+  gain = @spared(limit, split) - @spared(limit, other)
+  gain > 0 or (gain == 0 and @used(limit, split) < @used(limit, other))
+}
+
+spec fn Halves.is_best_split(self, limit: Int, split: Int) -> Bool {
+  @can_split(limit, split) and every other in 1..limit {
+    if @can_split(limit, other) { not @beats(limit, other, split) }
+  }
+}
+
+// Whether a choice says truly what the best split of its limit spares, and how many blocks that
+// takes.
 spec fn Halves.is_best(self, hull: Prefix, limit: Int, choice: Choice) -> Bool {
-  if limit == 1 { return choice.spared.value() == 0 }
+  spared = choice.spared.value()
+  if limit == 1 { return spared == 0 and choice.used == 1 }
   outside = hull.size() - @lower.hull.size() - @upper.hull.size()
-  @can_split(limit, choice.lower_limit)
-    and choice.spared.value() == outside + @spared(limit, choice.lower_limit)
-    and choice.spared.value() < hull.size()
-    and every other in 1..limit {
-      if @can_split(limit, other) { @spared(limit, other) <= @spared(limit, choice.lower_limit) }
-    }
+  spared < hull.size() and 1 <= choice.used <= limit and any split in 1..limit {
+    @is_best_split(limit, split)
+      and spared == outside + @spared(limit, split)
+      and choice.used == if spared == 0 { 1 } else { @used(limit, split) }
+  }
 }

@@ -235,8 +235,9 @@ pub fn PrefixSet.overlaps(self, other: PrefixSet) -> Bool fails Problem {
 // from them lists the same ones. `added` is the number of their addresses that aren't in the set.
 pub data Cover { blocks: List<Prefix>, added: Nat }
 
-// Covers the set with at most `limit` blocks, adding as few addresses as any such cover could. It
-// fails if the limit is negative, or is 0 and the set isn't empty.
+// Covers the set with at most `limit` blocks, adding as few addresses as any such cover could. Of
+// the covers that add that few, it gives one with the fewest blocks. It fails if the limit is
+// negative, or is 0 and the set isn't empty.
 //
 // For a set of n blocks, the time grows as n times the smaller of `limit` and `n - limit`.
 pub fn PrefixSet.cover(self, limit: Int) -> Cover fails Problem {
@@ -260,6 +261,14 @@ pub fn PrefixSet.cover(self, limit: Int) -> Cover fails Problem {
 
   claim if succeeds {
     every rival: List<Prefix> {
+      if @is_covered_by(rival) and @count_added_by(rival) <= result.added.value() {
+        result.blocks.size <= rival.size
+      }
+    }
+  }
+
+  claim if succeeds {
+    every rival: List<Prefix> {
       if prefix.hold_the_same(rival, result.blocks) { result.blocks.size <= rival.size }
     }
   }
@@ -274,6 +283,14 @@ pub fn PrefixSet.cover(self, limit: Int) -> Cover fails Problem {
     if rival.size <= limit and @is_covered_by(rival) {
       @count_added_by(chosen) <= @count_added_by(rival)
     }
+  }
+
+  prove every rival: List<Prefix> {
+    if rival.size < chosen.size and @is_covered_by(rival) {
+      @count_added_by(chosen) < @count_added_by(rival)
+    }
+  } by {
+    added_is_the_difference(self, rival)
   }
 
   prove every rival: List<Prefix> {
@@ -349,6 +366,15 @@ pub proof fn cover_loads_back(set: PrefixSet, limit: Int) {
       and PrefixSet.of_prefixes(set.width, found.blocks) returns loaded
       and loaded.blocks() returns listed {
     blocks.merged_is_unique(set.width, listed, found.blocks)
+  }
+}
+
+// Whatever two limits a set is covered with, the cover that has more blocks adds fewer addresses.
+pub proof fn no_block_is_spent_for_nothing(set: PrefixSet, limit: Int, other_limit: Int) {
+  claim if set.cover(limit) returns longer
+      and set.cover(other_limit) returns shorter
+      and shorter.blocks.size < longer.blocks.size {
+    longer.added.value() < shorter.added.value()
   }
 }
 

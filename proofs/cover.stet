@@ -1,5 +1,6 @@
-// Why no cover is tighter. A rival either takes a fork's hull whole, or has no block in both of its
-// halves. Then its blocks are one of the splits that the fork's table tried.
+// Why no cover is tighter, or as tight and shorter. A rival either takes a fork's hull whole, or
+// has no block in both of its halves. Then its blocks are one of the splits that the fork's table
+// tried.
 
 part of cover
 
@@ -8,12 +9,16 @@ spec fn count_touching(blocks: [Prefix], hull: Prefix) -> Int {
   blocks.count(block => block.start() < hull.end() and hull.start() < block.end())
 }
 
-proof fn no_rival_spares_more(plan: Plan, rival: [Prefix], limit: Int) {
+proof fn no_rival_does_better(plan: Plan, rival: [Prefix], limit: Int) {
   require plan.is_covered_by(rival), plan.has_limit(limit)
   require count_touching(rival, plan.hull) <= limit or limit == plan.block_count
   claim count_inside(rival, plan.hull) >= plan.hull.size() - plan.spared(limit)
+  claim if count_inside(rival, plan.hull) == plan.hull.size() - plan.spared(limit) {
+    plan.used(limit) <= count_touching(rival, plan.hull)
+  }
 
   hull = plan.hull
+  cover_needs_a_block(plan, rival)
   if plan.halves is some(halves) and not (any other in rival { other.encloses(hull) }) {
     (lower, upper) = (halves.lower, halves.upper)
     halves_share_no_block(hull, halves, rival)
@@ -24,13 +29,26 @@ proof fn no_rival_spares_more(plan: Plan, rival: [Prefix], limit: Int) {
     share =
       max(min(count_touching(rival, lower.hull), lower.block_count), limit - upper.block_count)
     prove limit >= 2 and halves.can_split(limit, share)
-    no_rival_spares_more(lower, rival, share)
-    no_rival_spares_more(upper, rival, limit - share)
+    no_rival_does_better(lower, rival, share)
+    no_rival_does_better(upper, rival, limit - share)
     count_by_halves(hull, halves, rival)
     prove halves.is_best(hull, limit, plan.choices[limit - plan.lowest_limit])
   } else {
     // The hull is a leaf, or the rival takes it whole. Either way, the rival spares none of it.
     prove every x in hull.start()..hull.end() { holds(rival, x) }
+  }
+}
+
+// A rival that's as tight as a set's own blocks holds just the same addresses.
+proof fn exact_cover_is_best(width: Int, blocks: [Prefix], rival: [Prefix]) {
+  require are_in_order(blocks, width), are_merged(blocks), covers(rival, blocks)
+  claim is_no_worse(blocks, rival)
+
+  count_grows(0, 1 << 128, x => holds(blocks, x), x => holds(rival, x))
+  if total_size(blocks) == total_size(rival) {
+    counting.equal_counts_agree(0, 1 << 128, x => holds(blocks, x), x => holds(rival, x))
+    prove hold_the_same(rival, blocks)
+    listing.none_is_shorter(width, blocks, rival)
   }
 }
 

@@ -3,24 +3,33 @@ import prefixset { Cover, Prefix, PrefixSet, Range, Width }
 import u128 { U128, wrap }
 import ./model { Run, from_members, model_of, range, set_of, small_width }
 
-// The plain way to find the fewest extra addresses for each limit from 0 to `most`: halve the space
-// down to single addresses, and try every split. An entry is none if no cover keeps to its limit.
-fn plain_fewest_added(members: [Bool], most: Size) -> List<Int?> {
-  if not members.has(true) { return List.filled(most + 1, some(0)) }
-  whole = members.count(is_member => not is_member)
-  var fewest = List.filled_by(most + 1, limit => if limit == 0 { none } else { some(whole) })
-  if members.size == 1 { return fewest }
-  lower = plain_fewest_added(members[..members.size / 2], most)
-  upper = plain_fewest_added(members[members.size / 2..], most)
+// Costs compare by the addresses that a cover adds, and then by its number of blocks.
+data Cost { added: Int, blocks: Int }
+
+Cost is Ordered
+
+// The plain way to find the lowest cost for each limit from 0 to `most`: halve the space down to
+// single addresses, and try every split. An entry is none if no cover keeps to its limit.
+fn plain_lowest_costs(members: [Bool], most: Size) -> List<Cost?> {
+  if not members.has(true) {
+    return List.filled(most + 1, some(Cost { added: 0, blocks: 0 }))
+  }
+
+  whole = Cost { added: members.count(is_member => not is_member), blocks: 1 }
+  var lowest = List.filled_by(most + 1, limit => if limit == 0 { none } else { some(whole) })
+  if members.size == 1 { return lowest }
+  lower = plain_lowest_costs(members[..members.size / 2], most)
+  upper = plain_lowest_costs(members[members.size / 2..], most)
   for limit in 1..=most {
     for share in 0..=limit {
       if lower[share] is some(a) and upper[limit - share] is some(b) {
-        fewest[limit] = min(fewest[limit] else whole, a + b)
+        split = Cost { added: a.added + b.added, blocks: a.blocks + b.blocks }
+        lowest[limit] = min(lowest[limit] else whole, split)
       }
     }
   }
 
-  fewest
+  lowest
 }
 
 // Checks all that a cover promises, apart from being the tightest.
@@ -34,11 +43,16 @@ fn checked_cover(set: PrefixSet, limit: Int) -> Cover {
   cover
 }
 
+fn expect_cost(cover: Cover, cost: Cost) {
+  expect cover.added == Nat.from_u64(u64(cost.added))
+  expect cover.blocks.size == cost.blocks
+}
+
 fn expect_model_covers(width: Width, members: [Bool]) {
   set = from_members(width, members)
-  for limit, fewest in plain_fewest_added(members, set.blocks().size + 1) {
-    if fewest is some(added) {
-      expect checked_cover(set, limit).added == Nat.from_u64(u64(added))
+  for limit, lowest in plain_lowest_costs(members, set.blocks().size + 1) {
+    if lowest is some(cost) {
+      expect_cost(checked_cover(set, limit), cost)
     } else {
       expect set.cover(limit) fails :limit_too_low(0)
     }
@@ -51,6 +65,12 @@ test "a cover adds as few as the model does, at every limit" (runs: List<Run>) {
 
 test "scattered addresses are covered as tightly as in the model" (a: u64, b: u64) {
   expect_model_covers(small_width, List.filled_by(64, at => (((a & ~b) >> at) & 1) == 1))
+}
+
+// A cover that breaks its ties wrongly can pass on every 3-bit set.
+test "every 4-bit set is covered as cheaply as in the model" {
+  high = each(0..256)
+  for low in 0..256 { expect_model_covers(4, model.bits(high * 256 + low, 16)) }
 }
 
 // This knows nothing of trees or tables, so it checks the idea that the model shares with the code.
@@ -68,14 +88,15 @@ test "no choice of 3-bit blocks beats the cover of any set" {
     set = from_members(3, model.bits(pattern, 8))
     expect set.blocks().size == needed[pattern]
     for limit in 1..=4 {
-      var fewest: u64 = 8
+      var lowest = Cost { added: 8, blocks: 1 }
       for rival in 0..256 {
         if needed[rival] <= limit and (rival & pattern) == pattern {
-          fewest = min(fewest, u64(u64(rival & ~pattern).count_ones()))
+          added = u64(rival & ~pattern).count_ones()
+          lowest = min(lowest, Cost { added, blocks: needed[rival] })
         }
       }
 
-      expect checked_cover(set, limit).added == Nat.from_u64(fewest)
+      expect_cost(checked_cover(set, limit), lowest)
     }
   }
 }
@@ -94,6 +115,41 @@ test "a cover that fills both halves of a block takes it whole" {
   // With two blocks, 0x00/6 and 0x04/6 would add as few addresses, but load back as one block.
   set = PrefixSet.of_ranges(8, [range(0, 0), range(3, 4), range(7, 7)])
   expect "{checked_cover(set, 2).blocks}" == "[0x00/5]"
+}
+
+fn shown_cover(set: PrefixSet, limit: Int) -> Text {
+  cover = checked_cover(set, limit)
+  "{cover.blocks} adds {cover.added}"
+}
+
+test "a block is spent only if it spares an address" {
+  set = PrefixSet.of_ranges(4, [range(2, 7), range(9, 12), range(15, 15)])
+  expect shown_cover(set, 2) == "[0x0/0] adds 5"
+  expect shown_cover(set, 3) == "[0x2/3, 0x4/2, 0x8/1] adds 3"
+  expect shown_cover(set, 4) == "[0x2/3, 0x4/2, 0x8/1] adds 3"
+  expect shown_cover(set, 5) == "[0x2/3, 0x4/2, 0x8/2, 0xc/4, 0xf/4] adds 1"
+}
+
+test "several blocks go unspent, even at a limit just under the set's own number" {
+  set = PrefixSet.of_ranges(5, [range(1, 3), range(5, 30)])
+  for limit in 6..=8 {
+    expect shown_cover(set, limit) == "[0x01/5, 0x02/4, 0x05/5, 0x06/4, 0x08/2, 0x10/1] adds 1"
+  }
+
+  expect set.blocks().size == 9
+  expect set.cover(9) == Cover { blocks: set.blocks(), added: Nat.zero() }
+}
+
+test "a tie goes to fewer blocks in 128 bits too" {
+  leading = [2, 3, 4, 5, 6, 7, 9, 10, 11, 12, 15]
+  set = PrefixSet.of_prefixes(128, leading.map(bits => Prefix.new(128, wrap(bits).shl(124), 4)))
+  cover = checked_cover(set, 4)
+  expect "{cover.added}" == "63802943797675961899382738893456539648"
+  expect cover.blocks == [
+    Prefix.new(128, wrap(0b001).shl(125), 3),
+    Prefix.new(128, wrap(0b01).shl(126), 2),
+    Prefix.new(128, wrap(0b1).shl(127), 1),
+  ]
 }
 
 test "a limit that's high enough adds nothing" (runs: List<Run>) {
@@ -142,6 +198,8 @@ test "a cover is as tight wherever its set lies in 128 bits" (
   }))
 
   for limit in 1..small.blocks().size {
-    expect checked_cover(large, limit).added == small.cover(limit).added.shl(scale)
+    (cover, original) = (checked_cover(large, limit), small.cover(limit))
+    expect cover.added == original.added.shl(scale)
+    expect cover.blocks.size == original.blocks.size
   }
 }
