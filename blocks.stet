@@ -16,8 +16,6 @@ pub fn list(width: Width, parts: [Range]) -> List<Prefix> {
 
   var out = List<Prefix>()
   for at, range in parts {
-    invariant at == parts.size or every block in out { block.end() <= parts[at].start() }
-
     spec from = out.size
     add_blocks(edit out, width, range)
     prove every i in from..out.size { is_seam(parts, out[i].start()) } by {

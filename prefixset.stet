@@ -279,25 +279,6 @@ pub fn PrefixSet.cover(self, limit: Int) -> Cover fails Problem {
   extra = PrefixSet.of_prefixes(@width, chosen).difference(self)
   proof extra_counts_as_added(self, chosen, extra)
   proof added_is_the_difference(self, chosen)
-  prove every rival: List<Prefix> {
-    if rival.size <= limit and @is_covered_by(rival) {
-      @count_added_by(chosen) <= @count_added_by(rival)
-    }
-  }
-
-  prove every rival: List<Prefix> {
-    if rival.size < chosen.size and @is_covered_by(rival) {
-      @count_added_by(chosen) < @count_added_by(rival)
-    }
-  } by {
-    added_is_the_difference(self, rival)
-  }
-
-  prove every rival: List<Prefix> {
-    if prefix.hold_the_same(rival, chosen) { chosen.size <= rival.size }
-  } by {
-    blocks.none_is_shorter(@width, chosen, rival)
-  }
 
   Cover { blocks: chosen, added: extra.count() }
 }

@@ -32,6 +32,7 @@ pub proof fn seams_stop_merging(parts: [Range], width: Int, listed: [Prefix]) {
       any block in listed { block.encloses(other) }
     }
   } by {
+    // It crosses no seam, so the block that holds its first address holds all of it.
     prove every block in listed { not other.crosses(block.start()) }
     prove every block in listed {
       if block.holds(other.start()) { block.encloses(other) }

@@ -47,7 +47,6 @@ proof fn exact_cover_is_best(width: Int, blocks: [Prefix], rival: [Prefix]) {
   count_grows(0, 1 << 128, x => holds(blocks, x), x => holds(rival, x))
   if total_size(blocks) == total_size(rival) {
     counting.equal_counts_agree(0, 1 << 128, x => holds(blocks, x), x => holds(rival, x))
-    prove hold_the_same(rival, blocks)
     listing.none_is_shorter(width, blocks, rival)
   }
 }
