@@ -11,15 +11,21 @@ None.
 4. Equal sets list the same blocks, however they were built.
 5. A limited cover keeps to my limit, and contains every original address.
 6. A cover reports exactly how many addresses it added.
-7. No other cover within my limit adds fewer addresses, and none that adds as few has fewer blocks.
+7. Of the covers that spare any addresses that I protected, none within my limit adds fewer
+   addresses, and none that adds as few has fewer blocks.
 8. If I load a cover back as a set, I get the same blocks.
 9. For any address, either a set and its complement both refuse it as too wide, or exactly one of
    them has it.
+10. A cover never holds an address that I protected.
+11. A cover within a budget keeps to my budget, and contains every original address. Of the covers
+    that spare my protected addresses, none within my budget has fewer blocks.
+12. My limit is refused as too low only if no cover that spares my protected addresses fits it, and
+    the limit that I'm told I need is the lowest that works.
 
 ## Other rules
-- If several covers tie on both added addresses and blocks, any of them will do, but the same set and
-  limit always get the same one.
-- A cover may add any address, including one that was subtracted from the set.
+- If several covers tie on both added addresses and blocks, any of them will do, but equal inputs
+  always get the same one.
+- A cover may add any address that isn't protected, including one that was subtracted from the set.
 - Sets of different widths are never equal, even if both are empty.
 - A prefix with several faults is refused for its length first, then for an address that's too wide,
   and last for being misaligned.
