@@ -15,6 +15,7 @@ import ./counting { count_in }
 import ./cover
 import ./prefix
 import ./problem
+import ./protection
 import ./ranges
 
 pub type Address = address.Address
@@ -283,6 +284,22 @@ pub fn PrefixSet.cover(self, limit: Int) -> Cover fails Problem {
   Cover { blocks: chosen, added: extra.count() }
 }
 
+// Returns the fewest blocks that can hold all of the set and no protected address, which is 0 for
+// an empty set. It fails if the widths differ, or else with the lowest address that's in both sets.
+pub fn PrefixSet.least_limit(self, protected: PrefixSet) -> Size fails Problem {
+  claim succeeds == @can_protect(protected)
+  claim if @width != protected.width {
+    fails :mixed_widths(expected, protected.width) and expected == @width
+  } else if fails {
+    fails :protected_member(member) and @is_lowest_shared(protected, member.value())
+  }
+
+  claim if succeeds { @is_least_limit(protected, result) }
+
+  if @intersection(protected).ranges.first() is some(both) { fail :protected_member(both.first) }
+  protection.least_limit(@width, @blocks(), protected.ranges)
+}
+
 // Claims treat an address as a whole number. This says whether the set has such a number.
 pub spec fn PrefixSet.holds(self, x: Int) -> Bool { ranges.holds(@ranges, x) }
 
@@ -296,6 +313,35 @@ pub spec fn PrefixSet.is_covered_by(self, parts: [Prefix]) -> Bool {
   every x in 0..1 << 128 {
     if @holds(x) { prefix.holds(parts, x) }
   }
+}
+
+// Whether some blocks hold all of the set's addresses, and none that's protected.
+pub spec fn PrefixSet.is_safely_covered_by(self, protected: PrefixSet, parts: [Prefix]) -> Bool {
+  @is_covered_by(parts) and every x in 0..1 << 128 {
+    if protected.holds(x) { not prefix.holds(parts, x) }
+  }
+}
+
+// Whether the sets have the same width, and no address is in both.
+pub spec fn PrefixSet.can_protect(self, protected: PrefixSet) -> Bool {
+  @width == protected.width and every x in 0..1 << 128 { not (@holds(x) and protected.holds(x)) }
+}
+
+// Whether an address is the lowest that's in both sets.
+pub spec fn PrefixSet.is_lowest_shared(self, other: PrefixSet, lowest: Int) -> Bool {
+  @holds(lowest)
+    and other.holds(lowest)
+    and every x in 0..lowest { not (@holds(x) and other.holds(x)) }
+}
+
+// Whether some cover that holds no protected address has this many blocks, and none has fewer.
+pub spec fn PrefixSet.is_least_limit(self, protected: PrefixSet, least: Int) -> Bool {
+  (any parts: List<Prefix> {
+    parts.size == least and @is_safely_covered_by(protected, parts)
+  })
+    and every rival: List<Prefix> {
+      if @is_safely_covered_by(protected, rival) { least <= rival.size }
+    }
 }
 
 // The number of addresses that are in some blocks and not in the set.

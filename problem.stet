@@ -8,6 +8,7 @@ pub type Problem =
   | backwards(Address, Address)
   | mixed_widths(Width, Width)
   | limit_too_low(Int)
+  | protected_member(Address)
 
 pub Problem is Shown {
   fn text(self) -> Text {
@@ -19,6 +20,7 @@ pub Problem is Shown {
       :backwards(first, last) => "a range starts at {first}, which is after its end at {last}"
       :mixed_widths(expected, found) => "expected a width of {expected} bits, but found {found}"
       :limit_too_low(limit) => "the set can't be covered by {limit} blocks"
+      :protected_member(address) => "the address {address} is both in the set and protected"
     }
   }
 }

@@ -1,36 +1,7 @@
 import big { Nat }
 import prefixset { Cover, Prefix, PrefixSet, Range, Width }
 import u128 { U128, wrap }
-import ./model { Run, from_members, model_of, range, set_of, small_width }
-
-// Costs compare by the addresses that a cover adds, and then by its number of blocks.
-data Cost { added: Int, blocks: Int }
-
-Cost is Ordered
-
-// The plain way to find the lowest cost for each limit from 0 to `most`: halve the space down to
-// single addresses, and try every split. An entry is none if no cover keeps to its limit.
-fn plain_lowest_costs(members: [Bool], most: Size) -> List<Cost?> {
-  if not members.has(true) {
-    return List.filled(most + 1, some(Cost { added: 0, blocks: 0 }))
-  }
-
-  whole = Cost { added: members.count(is_member => not is_member), blocks: 1 }
-  var lowest = List.filled_by(most + 1, limit => if limit == 0 { none } else { some(whole) })
-  if members.size == 1 { return lowest }
-  lower = plain_lowest_costs(members[..members.size / 2], most)
-  upper = plain_lowest_costs(members[members.size / 2..], most)
-  for limit in 1..=most {
-    for share in 0..=limit {
-      if lower[share] is some(a) and upper[limit - share] is some(b) {
-        split = Cost { added: a.added + b.added, blocks: a.blocks + b.blocks }
-        lowest[limit] = min(lowest[limit] else whole, split)
-      }
-    }
-  }
-
-  lowest
-}
+import ./model { Cost, Run, from_members, model_of, plain_lowest_costs, range, set_of, small_width }
 
 // Checks all that a cover promises, apart from being the tightest.
 fn checked_cover(set: PrefixSet, limit: Int) -> Cover {
@@ -50,7 +21,8 @@ fn expect_cost(cover: Cover, cost: Cost) {
 
 fn expect_model_covers(width: Width, members: [Bool]) {
   set = from_members(width, members)
-  for limit, lowest in plain_lowest_costs(members, set.blocks().size + 1) {
+  none_protected = List.filled(members.size, false)
+  for limit, lowest in plain_lowest_costs(members, none_protected, set.blocks().size + 1) {
     if lowest is some(cost) {
       expect_cost(checked_cover(set, limit), cost)
     } else {

@@ -38,3 +38,11 @@ test "a large set is quick to cover with nearly all of its blocks" {
   // Joining 0 and 3 saves one block, by adding 1 and 2.
   expect "{spaced(0).cover(size - 1).added}" == "2"
 }
+
+fn just(address: Int) -> PrefixSet { PrefixSet.of_ranges(32, [range(address, address)]) }
+
+test "a large set's least limit is quick to find" {
+  set = spaced(0)
+  expect set.least_limit(just(1)) == 20
+  expect set.least_limit(set.complement()) == size
+}

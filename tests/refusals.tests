@@ -67,3 +67,19 @@ test "a prefix with several faults is refused for its length, and then for its a
   expect Prefix.new(8, wrap(301), 9) fails :bad_length(9, 8)
   expect Prefix.new(8, wrap(301), 4) fails :too_wide(_, 8)
 }
+
+fn expect_protection_refused(protected: PrefixSet, expected: Str) {
+  set = PrefixSet.of_ranges(4, [range(0, 0), range(2, 3), range(8, 8), range(11, 11)])
+  expect message(() => set.least_limit(protected)) == expected
+}
+
+test "the lowest address that's both in the set and protected is named" {
+  protected = PrefixSet.of_ranges(4, [range(3, 9)])
+  expect_protection_refused(protected, "the address 3 is both in the set and protected")
+}
+
+test "protected addresses of another width are refused first, even if there are none" {
+  expected = "expected a width of 4 bits, but found 5"
+  expect_protection_refused(PrefixSet.of_ranges(5, [range(3, 9)]), expected)
+  expect_protection_refused(PrefixSet.empty(5), expected)
+}
