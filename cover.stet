@@ -4,7 +4,8 @@
 // the leaves below it. A cover either takes a fork whole, or shares its limit between the fork's
 // halves. Making the cheapest merge first can miss the best cover, since a costly merge may save
 // many blocks at once. So each fork has a table of the best choice for each limit, which is built
-// from the tables of its halves.
+// from the tables of its halves. A fork that has a protected address can't be taken whole, so its
+// table starts at the number of blocks that its halves need.
 
 part proofs/cover
 
@@ -13,19 +14,23 @@ import ./address { Width, minus, one, plus }
 import ./blocks as listing
 import ./counting { count_grows, count_is_bounded, count_splits }
 import ./prefix { Prefix, are_in_order, are_merged, count_held, fill, hold_the_same, holds }
-import ./ranges { Range }
+import ./protection { are_clear, blocks_needed, is_clear }
+import ./ranges { Range, is_canonical }
 
 // How to cover `block_count` neighboring blocks, which `hull` is the smallest block around.
-// `choices` has an entry for each limit from `lowest_limit` up.
+// It takes `needed` blocks to leave out the protected addresses. `choices` has an entry for each
+// limit from `lowest_limit` up.
 type Plan {
   hull: Prefix,
   block_count: Size,
+  needed: Size,
   lowest_limit: Size,
   choices: List<Choice>,
   halves: Box<Halves>?,
 }
-  claim 1 <= @lowest_limit < @lowest_limit + @choices.size <= @block_count + 1
+  claim 1 <= @needed <= @lowest_limit < @lowest_limit + @choices.size <= @block_count + 1
   claim every choice in @choices { choice.spared.value() < @hull.size() }
+  claim @needed == 1 or every choice in @choices { choice.spared.value() > 0 }
   claim every at, choice in @choices { 1 <= choice.used <= @lowest_limit + at }
   claim if @halves is some(halves) {
     @is_built_from(halves)
@@ -42,17 +47,22 @@ type Choice { spared: U128, used: Size }
 
 const whole_hull = Choice { spared: u128.zero, used: 1 }
 
-// The limit on the whole cover, and how many more blocks than that the set has.
-type Budget { limit: Size, excess: Size }
+// The limits that the whole cover is planned for. The highest is `slack` more than the least limit,
+// and the lowest is `excess` less than the set's own number of blocks.
+type Leeway { slack: Size, excess: Size }
 
-// Returns at most `limit` blocks that hold all of `blocks`, and as few addresses as possible. No
-// shorter list holds as few.
-pub fn tightest(width: Width, blocks: [Prefix], limit: Int) -> List<Prefix> {
-  proved require are_in_order(blocks, width) and are_merged(blocks) and limit >= min(blocks.size, 1)
+// Returns at most `limit` blocks that hold all of `blocks`, no protected address, and as few
+// addresses as possible. No shorter list holds as few.
+pub fn tightest(width: Width, blocks: [Prefix], protected: [Range], limit: Int) -> List<Prefix> {
+  proved require are_in_order(blocks, width) and are_merged(blocks)
+  proved require is_canonical(protected) and are_clear(blocks, protected)
+  proved require limit >= blocks_needed(blocks, protected)
   claim are_in_order(result, width) and result.size <= limit and covers(result, blocks)
-  claim are_merged(result)
+  claim are_merged(result) and are_clear(result, protected)
   claim every rival: List<Prefix> {
-    if rival.size <= limit and covers(rival, blocks) { is_no_worse(result, rival) }
+    if rival.size <= limit and covers(rival, blocks) and are_clear(rival, protected) {
+      is_no_worse(result, rival)
+    }
   }
 
   if blocks.size <= limit {
@@ -65,25 +75,30 @@ pub fn tightest(width: Width, blocks: [Prefix], limit: Int) -> List<Prefix> {
     return blocks
   }
 
-  plan = Plan.of(width, blocks, Budget { limit, excess: blocks.size - limit })
+  slack = limit - protection.least_limit(width, blocks, protected)
+  plan = Plan.of(width, blocks, protected, Leeway { slack, excess: blocks.size - limit })
   chosen = plan.cover(limit)
   prove every rival: List<Prefix> {
-    if rival.size <= limit and covers(rival, blocks) { is_no_worse(chosen, rival) }
+    if rival.size <= limit and covers(rival, blocks) and are_clear(rival, protected) {
+      is_no_worse(chosen, rival)
+    }
   } by {
-    no_rival_does_better(plan, rival, limit)
+    no_rival_does_better(plan, protected, rival, limit)
     only_the_hull_counts(plan.hull, chosen, rival)
   }
 
   chosen
 }
 
-// Plans the cover of some blocks, for each limit that the budget could give them.
+// Plans the cover of some blocks, for each limit that the leeway could give them.
 // allow(deep-input): each half's hull is smaller than the last, so the width limits the depth.
-fn Plan.of(width: Width, blocks: [Prefix], budget: Budget) -> Plan {
-  proved require are_in_order(blocks, width) and budget.limit >= 1
-  proved require 1 <= blocks.size <= budget.limit + budget.excess
+fn Plan.of(width: Width, blocks: [Prefix], protected: [Range], leeway: Leeway) -> Plan {
+  proved require are_in_order(blocks, width) and blocks.size >= 1
+  proved require is_canonical(protected) and are_clear(blocks, protected)
+  proved require blocks.size - leeway.excess <= blocks_needed(blocks, protected) + leeway.slack
   claim terminates
-  claim result.block_count == blocks.size and result.fits(budget)
+  claim result.block_count == blocks.size and result.fits(leeway)
+  claim result.needed == blocks_needed(blocks, protected) and result.heeds(protected)
   claim result.hull.width == width and is_hull_of(result.hull, blocks)
   claim every x in 0..1 << 128 { result.holds(x) == holds(blocks, x) }
   decreases blocks.size
@@ -93,6 +108,7 @@ fn Plan.of(width: Width, blocks: [Prefix], budget: Budget) -> Plan {
     return Plan {
       hull: first,
       block_count: 1,
+      needed: 1,
       lowest_limit: 1,
       choices: [whole_hull],
       halves: none,
@@ -107,8 +123,8 @@ fn Plan.of(width: Width, blocks: [Prefix], budget: Budget) -> Plan {
   // Each half has some of the blocks, so the recursion makes progress.
   prove 0 < cut < blocks.size and blocks[cut - 1].end() <= hull.middle() <= blocks[cut].start()
   halves = Halves {
-    lower: Plan.of(width, blocks[..cut], budget),
-    upper: Plan.of(width, blocks[cut..], budget),
+    lower: Plan.of(width, blocks[..cut], protected, leeway),
+    upper: Plan.of(width, blocks[cut..], protected, leeway),
   }
 
   proof prefix.hull_stays_in_its_half(
@@ -123,22 +139,39 @@ fn Plan.of(width: Width, blocks: [Prefix], budget: Budget) -> Plan {
     blocks[cut].start(),
     blocks[blocks.size - 1].end() - 1,
   )
-  Plan.join(hull, blocks.size, halves, budget)
+  needed = if protection.allows(protected, hull) {
+    1
+  } else {
+    halves.lower.needed + halves.upper.needed
+  }
+
+  Plan.join(hull, blocks.size, needed, halves, leeway)
 }
 
 // Works out a fork's table from those of its halves.
-fn Plan.join(hull: Prefix, block_count: Size, take halves: Halves, budget: Budget) -> Plan {
-  proved require halves.divide(hull) and halves.lower.fits(budget) and halves.upper.fits(budget)
+fn Plan.join(
+  hull: Prefix,
+  block_count: Size,
+  needed: Size,
+  take halves: Halves,
+  leeway: Leeway,
+) -> Plan {
+  proved require halves.divide(hull) and halves.lower.fits(leeway) and halves.upper.fits(leeway)
   proved require block_count == halves.lower.block_count + halves.upper.block_count
-  proved require block_count <= budget.limit + budget.excess
-  claim result.hull == hull and result.block_count == block_count and result.fits(budget)
+  proved require halves.can_need(hull, needed)
+    and block_count - leeway.excess <= needed + leeway.slack
+  claim result.hull == hull and result.block_count == block_count and result.fits(leeway)
+  claim result.needed == needed
+    and result.halves is some(kept)
+    and identical(kept.lower, (old halves).lower)
+    and identical(kept.upper, (old halves).upper)
   claim every x in 0..1 << 128 {
     result.holds(x) == ((old halves).lower.holds(x) or (old halves).upper.holds(x))
   }
 
-  // No part of the set has to save more blocks than the whole does, or can use more than it may.
-  lowest_limit = max(1, block_count - budget.excess)
-  highest_limit = min(block_count, budget.limit)
+  // No part of the set has to save more blocks than the whole does, or has more slack.
+  lowest_limit = max(needed, block_count - leeway.excess)
+  highest_limit = min(block_count, needed + leeway.slack)
   var choices = List<Choice>()
   for limit in lowest_limit..highest_limit + 1 {
     invariant choices.size == limit - lowest_limit
@@ -146,7 +179,7 @@ fn Plan.join(hull: Prefix, block_count: Size, take halves: Halves, budget: Budge
     choices.push(if limit == 1 { whole_hull } else { halves.best_choice(hull, limit) })
   }
 
-  Plan { hull, block_count, lowest_limit, choices, halves: Box.of(halves) }
+  Plan { hull, block_count, needed, lowest_limit, choices, halves: Box.of(halves) }
 }
 
 fn Plan.highest_limit(self) -> Int { @lowest_limit + @choices.size - 1 }
@@ -218,6 +251,10 @@ fn Plan.cover(self, limit: Size) -> List<Prefix> {
   claim are_in_order(result, @hull.width) and are_merged(result) and result.size == @used(limit)
   claim every block in result { @hull.encloses(block) }
   claim @is_covered_by(result)
+  claim every protected: List<Range> {
+    if @heeds(protected) { are_clear(result, protected) }
+  }
+
   claim count_inside(result, @hull) <= @hull.size() - @spared(limit)
 
   choice = @choice(limit)
@@ -276,6 +313,16 @@ spec fn Plan.is_covered_by(self, blocks: [Prefix]) -> Bool {
   }
 }
 
+// Whether the forks that may be taken whole are just those that have no protected address.
+spec fn Plan.heeds(self, protected: [Range]) -> Bool {
+  (@needed == 1) == is_clear(@hull, protected)
+    and if @halves is some(halves) {
+      halves.lower.heeds(protected) and halves.upper.heeds(protected)
+    } else {
+      true
+    }
+}
+
 spec fn Plan.has_limit(self, limit: Int) -> Bool {
   @lowest_limit <= limit < @lowest_limit + @choices.size
 }
@@ -288,14 +335,15 @@ spec fn Plan.used(self, limit: Int) -> Int {
   if @has_limit(limit) { @choices[limit - @lowest_limit].used } else { 0 }
 }
 
-spec fn Plan.fits(self, budget: Budget) -> Bool {
-  @lowest_limit == max(1, @block_count - budget.excess)
-    and @lowest_limit + @choices.size - 1 == min(@block_count, budget.limit)
+spec fn Plan.fits(self, leeway: Leeway) -> Bool {
+  @lowest_limit == max(@needed, @block_count - leeway.excess)
+    and @lowest_limit + @choices.size - 1 == min(@block_count, @needed + leeway.slack)
 }
 
 spec fn Plan.is_built_from(self, halves: Halves) -> Bool {
   halves.divide(@hull)
     and @block_count == halves.lower.block_count + halves.upper.block_count
+    and halves.can_need(@hull, @needed)
     and halves.lower.has_every_share_of(self)
     and halves.upper.has_every_share_of(self)
     and every at, choice in @choices { halves.is_best(@hull, @lowest_limit + at, choice) }
@@ -303,9 +351,9 @@ spec fn Plan.is_built_from(self, halves: Halves) -> Bool {
 
 // Whether a half's table has each limit that its fork could usefully give it.
 spec fn Plan.has_every_share_of(self, fork: Plan) -> Bool {
-  @lowest_limit <= max(1, fork.lowest_limit - (fork.block_count - @block_count))
+  @lowest_limit <= max(@needed, fork.lowest_limit - (fork.block_count - @block_count))
     and @lowest_limit + @choices.size
-      >= min(@block_count + 1, fork.lowest_limit + fork.choices.size)
+      >= min(@block_count + 1, fork.lowest_limit + fork.choices.size - (fork.needed - @needed))
 }
 
 // Whether the halves' hulls lie on either side of a hull's middle.
@@ -315,6 +363,14 @@ spec fn Halves.divide(self, hull: Prefix) -> Bool {
     and @lower.hull.end() <= hull.middle() <= @upper.hull.start()
     and @lower.hull.width == hull.width
     and @upper.hull.width == hull.width
+}
+
+// Whether a fork needs one block, as each of its halves does, or else needs all that they do and
+// has some address to spare.
+spec fn Halves.can_need(self, hull: Prefix, needed: Int) -> Bool {
+  if needed == 1 { return @lower.needed == 1 and @upper.needed == 1 }
+  needed == @lower.needed + @upper.needed
+    and (needed > 2 or @lower.hull.size() + @upper.hull.size() < hull.size())
 }
 
 // Whether the halves' tables have some split of a limit.

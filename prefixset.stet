@@ -275,11 +275,17 @@ pub fn PrefixSet.cover(self, limit: Int) -> Cover fails Problem {
   }
 
   if limit < 0 or (limit == 0 and not @is_empty()) { fail :limit_too_low(limit) }
-  exact = @blocks()
-  chosen = cover.tightest(@width, exact, limit)
+  @with_added(cover.tightest(@width, @blocks(), [], limit))
+}
+
+// Counts the addresses that some blocks add to the set.
+fn PrefixSet.with_added(self, take chosen: List<Prefix>) -> Cover fails Problem {
+  proved require prefix.are_in_order(chosen, @width)
+  claim succeeds and result.blocks == old chosen
+  claim succeeds and result.added.value() == @count_added_by(result.blocks)
+
   extra = PrefixSet.of_prefixes(@width, chosen).difference(self)
   proof extra_counts_as_added(self, chosen, extra)
-  proof added_is_the_difference(self, chosen)
 
   Cover { blocks: chosen, added: extra.count() }
 }
@@ -298,6 +304,35 @@ pub fn PrefixSet.least_limit(self, protected: PrefixSet) -> Size fails Problem {
 
   if @intersection(protected).ranges.first() is some(both) { fail :protected_member(both.first) }
   protection.least_limit(@width, @blocks(), protected.ranges)
+}
+
+// Covers the set as `cover` does, but with blocks that hold no protected address. It fails as
+// `least_limit` does, or else if the limit is below that.
+//
+// The time grows as `cover`'s does, and with the number of protected ranges.
+pub fn PrefixSet.protected_cover(self, protected: PrefixSet, limit: Int) -> Cover fails Problem {
+  claim succeeds
+    == (@can_protect(protected) and any parts: List<Prefix> {
+      parts.size <= limit and @is_safely_covered_by(protected, parts)
+    })
+
+  claim if @width != protected.width {
+    fails :mixed_widths(expected, protected.width) and expected == @width
+  } else if not @can_protect(protected) {
+    fails :protected_member(member) and @is_lowest_shared(protected, member.value())
+  } else if fails {
+    fails :below_least_limit(limit, least) and @is_least_limit(protected, least)
+  }
+
+  claim if succeeds {
+    result.blocks.size <= limit and @has_cover(protected, result)
+  }
+
+  claim if succeeds { @has_no_better_cover(protected, limit, result) }
+
+  least = @least_limit(protected)
+  if limit < least { fail :below_least_limit(limit, least) }
+  @with_added(cover.tightest(@width, @blocks(), protected.ranges, limit))
 }
 
 // Claims treat an address as a whole number. This says whether the set has such a number.
@@ -342,6 +377,31 @@ pub spec fn PrefixSet.is_least_limit(self, protected: PrefixSet, least: Int) -> 
     and every rival: List<Prefix> {
       if @is_safely_covered_by(protected, rival) { least <= rival.size }
     }
+}
+
+// Whether a cover holds all of the set and no protected address, is in the form that `blocks` would
+// list, and says truly how many addresses it added.
+pub spec fn PrefixSet.has_cover(self, protected: PrefixSet, found: Cover) -> Bool {
+  @is_safely_covered_by(protected, found.blocks)
+    and prefix.are_in_order(found.blocks, @width)
+    and prefix.are_merged(found.blocks)
+    and found.added.value() == @count_added_by(found.blocks)
+}
+
+// Whether each rival within a limit adds more addresses than a cover, or as many with no fewer
+// blocks.
+pub spec fn PrefixSet.has_no_better_cover(
+  self,
+  protected: PrefixSet,
+  limit: Int,
+  found: Cover,
+) -> Bool {
+  every rival: List<Prefix> {
+    if rival.size <= limit and @is_safely_covered_by(protected, rival) {
+      found.added.value() < @count_added_by(rival)
+        or (found.added.value() == @count_added_by(rival) and found.blocks.size <= rival.size)
+    }
+  }
 }
 
 // The number of addresses that are in some blocks and not in the set.

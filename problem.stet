@@ -9,6 +9,7 @@ pub type Problem =
   | mixed_widths(Width, Width)
   | limit_too_low(Int)
   | protected_member(Address)
+  | below_least_limit(Int, Size)
 
 pub Problem is Shown {
   fn text(self) -> Text {
@@ -21,6 +22,7 @@ pub Problem is Shown {
       :mixed_widths(expected, found) => "expected a width of {expected} bits, but found {found}"
       :limit_too_low(limit) => "the set can't be covered by {limit} blocks"
       :protected_member(address) => "the address {address} is both in the set and protected"
+      :below_least_limit(limit, least) => "the limit is {limit}, but must be at least {least}"
     }
   }
 }

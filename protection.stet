@@ -38,6 +38,15 @@ pub fn least_limit(width: Width, blocks: [Prefix], protected: [Range]) -> Size {
   needed
 }
 
+// Says whether a cover may use a block.
+pub fn allows(protected: [Range], block: Prefix) -> Bool {
+  proved require is_canonical(protected)
+  claim result == is_clear(block, protected)
+
+  next = protected.partition_point(range => range.last < block.first)
+  next == protected.size or block.last() < protected[next].first
+}
+
 // Whether a block has no protected address.
 pub spec fn is_clear(block: Prefix, protected: [Range]) -> Bool {
   every range in protected { range.end() <= block.start() or block.end() <= range.start() }

@@ -9,7 +9,8 @@ spec fn count_touching(blocks: [Prefix], hull: Prefix) -> Int {
   blocks.count(block => block.start() < hull.end() and hull.start() < block.end())
 }
 
-proof fn no_rival_does_better(plan: Plan, rival: [Prefix], limit: Int) {
+proof fn no_rival_does_better(plan: Plan, protected: [Range], rival: [Prefix], limit: Int) {
+  require plan.heeds(protected), are_clear(rival, protected)
   require plan.is_covered_by(rival), plan.has_limit(limit)
   require count_touching(rival, plan.hull) <= limit or limit == plan.block_count
   claim count_inside(rival, plan.hull) >= plan.hull.size() - plan.spared(limit)
@@ -29,8 +30,8 @@ proof fn no_rival_does_better(plan: Plan, rival: [Prefix], limit: Int) {
     share =
       max(min(count_touching(rival, lower.hull), lower.block_count), limit - upper.block_count)
     prove limit >= 2 and halves.can_split(limit, share)
-    no_rival_does_better(lower, rival, share)
-    no_rival_does_better(upper, rival, limit - share)
+    no_rival_does_better(lower, protected, rival, share)
+    no_rival_does_better(upper, protected, rival, limit - share)
     count_by_halves(hull, halves, rival)
     prove halves.is_best(hull, limit, plan.choices[limit - plan.lowest_limit])
   } else {

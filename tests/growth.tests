@@ -1,7 +1,7 @@
 // No claim covers time, so these check how it grows. A test fails if it takes too many steps, and
 // each of these is large enough that it would if its work grew as the square of the set's size.
 
-import prefixset { PrefixSet }
+import prefixset { Prefix, PrefixSet }
 import u128 { wrap }
 import ./model { range }
 
@@ -45,4 +45,23 @@ test "a large set's least limit is quick to find" {
   set = spaced(0)
   expect set.least_limit(just(1)) == 20
   expect set.least_limit(set.complement()) == size
+}
+
+test "a large set's protected cover is quick with very few blocks, or nearly all" {
+  (limit, added) = each((20, 748_571), (size - 1, 2))
+  expect "{spaced(0).protected_cover(just(1), limit).added}" == "{added}"
+}
+
+test "protected addresses cost by their ranges, and not by their blocks" {
+  // Each gap between two pairs of addresses would be about 100 blocks.
+  starts = List.filled_by(size / 2, at => wrap(at).shl(100))
+  pairs = starts.flat_map(start => [
+    Prefix.new(128, start, 128),
+    Prefix.new(128, start.bit_or(wrap(3)), 128),
+  ])
+  set = PrefixSet.of_prefixes(128, pairs)
+  protected =
+    PrefixSet.of_prefixes(128, starts.map(start => Prefix.new(128, start, 126))).complement()
+  expect set.least_limit(protected) == size / 2
+  expect "{set.protected_cover(protected, size / 2).added}" == "{size}"
 }

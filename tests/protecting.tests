@@ -1,12 +1,28 @@
 // Tests the calls that take a second set of protected addresses.
 
-import prefixset { Prefix, PrefixSet, Range, Width }
+import big { Nat }
+import prefixset { Cover, Prefix, PrefixSet, Range, Width }
 import u128 { U128, wrap }
 import ./model { Cost, Run, Small, from_members, model_of, plain_lowest_costs, range, small_width }
 
 fn addresses(width: Width, members: [Int]) -> PrefixSet {
   PrefixSet.of_ranges(width, members.map(member => range(member, member)))
 }
+
+// Checks all that a protected cover promises, apart from being the tightest.
+fn checked_cover(set: PrefixSet, protected: PrefixSet, limit: Int) -> Cover {
+  cover = set.protected_cover(protected, limit)
+  covered = PrefixSet.of_prefixes(set.width, cover.blocks)
+  expect cover.blocks.size <= limit
+  expect set.is_subset_of(covered) and not covered.overlaps(protected)
+  expect set.count().add(cover.added) == covered.count()
+  expect cover.blocks == covered.blocks()
+  cover
+}
+
+fn shown(cover: Cover) -> Text { "{cover.blocks} adds {cover.added}" }
+
+fn nat(count: Int) -> Nat { Nat.from_u64(u64(count)) }
 
 // Compares each call with the model. It protects the addresses of `wanted` that aren't in the set.
 fn expect_model_answers(width: Width, members: [Bool], wanted: [Bool]) {
@@ -15,6 +31,14 @@ fn expect_model_answers(width: Width, members: [Bool], wanted: [Bool]) {
   costs = plain_lowest_costs(members, outside, set.blocks().size + 1)
   least = costs.find_where(cost => cost is not none) else panic("a set's own blocks cover it")
   expect set.least_limit(protected) == least
+  for limit, lowest in costs {
+    if lowest is some(cost) {
+      cover = checked_cover(set, protected, limit)
+      expect cover.added == nat(cost.added) and cover.blocks.size == cost.blocks
+    } else {
+      expect set.protected_cover(protected, limit) fails :below_least_limit(limit, least)
+    }
+  }
 }
 
 test "every 3-bit set gets the model's answers, whatever is protected" {
@@ -35,15 +59,25 @@ test "scattered addresses get the model's answers" (a: u64, b: u64, wanted: [Sma
   expect_model_answers(small_width, members, List.filled_by(64, at => wanted.has(at)))
 }
 
+test "with nothing protected, a set gets its plain cover" (runs: List<Run>) {
+  set = model.set_of(runs)
+  for limit in 1..=set.blocks().size {
+    expect set.protected_cover(PrefixSet.empty(small_width), limit) == set.cover(limit)
+  }
+}
+
 test "a protected address between two blocks keeps them apart" {
   (set, protected) = (addresses(4, [0, 2, 3, 8, 11]), addresses(4, [1]))
   expect set.least_limit(PrefixSet.empty(4)) == 1
+  expect shown(checked_cover(set, PrefixSet.empty(4), 3)) == "[0x0/2, 0x8/4, 0xb/4] adds 1"
   expect set.least_limit(protected) == 3
+  expect shown(checked_cover(set, protected, 3)) == "[0x0/4, 0x2/3, 0x8/2] adds 2"
 }
 
 test "a protected address beyond the whole set still splits its cover" {
   (set, protected) = (addresses(4, [0, 2, 3, 8, 11]), addresses(4, [15]))
   expect set.least_limit(protected) == 2
+  expect shown(checked_cover(set, protected, 2)) == "[0x0/2, 0x8/2] adds 3"
 }
 
 test "a set whose complement is protected needs all of its own blocks" {
@@ -60,11 +94,31 @@ test "an IPv4 blocklist spares a partner's network" {
 
   partner = PrefixSet.of_prefixes(32, [Prefix.new(32, wrap(0xc000_0260), 27)])
   expect set.least_limit(partner) == 4
+  sparing = "[0xc0000200/26, 0xc0000240/27, 0xc6336400/28, 0xcb007108/29] adds 4"
+  for limit in [4, 5] { expect shown(checked_cover(set, partner, limit)) == sparing }
+}
+
+test "a protected cover spends a block only if it spares an address" {
+  (set, protected) = (PrefixSet.of_ranges(5, [range(1, 3), range(5, 30)]), addresses(5, [31]))
+  expected = "[0x00/1, 0x10/2, 0x18/3, 0x1c/4, 0x1e/5] adds 2"
+  for limit in 5..=7 {
+    expect shown(checked_cover(set, protected, limit)) == expected
+  }
+}
+
+// No proof covers the stack, so this makes the recursion as deep as it can be.
+test "a protected address splits a set that forks at each of 128 bits" {
+  singles = List.filled_by(128, bit => Prefix.new(128, wrap(1).shl(bit), 128))
+  (set, protected) = (PrefixSet.of_prefixes(128, singles), addresses(128, [5]))
+  expect set.least_limit(protected) == 127
+  expect checked_cover(set, protected, 127).blocks
+    == [Prefix.new(128, u128.zero, 126)] + singles[2..]
 }
 
 test "an empty set needs no blocks, even if every address is protected" {
   (set, protected) = (PrefixSet.empty(8), PrefixSet.full(8))
   expect set.least_limit(protected) == 0
+  expect shown(checked_cover(set, protected, 0)) == "[] adds 0"
 }
 
 test "the one address of width 0 needs a block" {

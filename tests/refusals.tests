@@ -71,6 +71,9 @@ test "a prefix with several faults is refused for its length, and then for its a
 fn expect_protection_refused(protected: PrefixSet, expected: Str) {
   set = PrefixSet.of_ranges(4, [range(0, 0), range(2, 3), range(8, 8), range(11, 11)])
   expect message(() => set.least_limit(protected)) == expected
+  for limit in [-1, 3, 100] {
+    expect message(() => set.protected_cover(protected, limit)) == expected
+  }
 }
 
 test "the lowest address that's both in the set and protected is named" {
@@ -82,4 +85,12 @@ test "protected addresses of another width are refused first, even if there are 
   expected = "expected a width of 4 bits, but found 5"
   expect_protection_refused(PrefixSet.of_ranges(5, [range(3, 9)]), expected)
   expect_protection_refused(PrefixSet.empty(5), expected)
+}
+
+test "a limit that can't spare the protected addresses is named with the least that can" {
+  set = PrefixSet.of_ranges(4, [range(0, 0), range(2, 3), range(8, 8), range(11, 11)])
+  expect message(() => set.protected_cover(PrefixSet.of_ranges(4, [range(1, 1)]), 2))
+    == "the limit is 2, but must be at least 3"
+  expect message(() => PrefixSet.empty(8).protected_cover(PrefixSet.full(8), -1))
+    == "the limit is -1, but must be at least 0"
 }
