@@ -7,8 +7,9 @@
 // from the tables of its halves. A fork that has a protected address can't be taken whole, so its
 // table starts at the number of blocks that its halves need.
 
-part proofs/cover
+part budget, proofs/cover
 
+import big { Nat }
 import u128 { U128 }
 import ./address { Width, minus, one, plus }
 import ./blocks as listing

@@ -302,8 +302,13 @@ pub fn PrefixSet.least_limit(self, protected: PrefixSet) -> Size fails Problem {
 
   claim if succeeds { @is_least_limit(protected, result) }
 
-  if @intersection(protected).ranges.first() is some(both) { fail :protected_member(both.first) }
+  @check_can_protect(protected)
   protection.least_limit(@width, @blocks(), protected.ranges)
+}
+
+// A cover can't both hold an address and leave it out, and neither wish outranks the other.
+fn PrefixSet.check_can_protect(self, protected: PrefixSet) fails Problem {
+  if @intersection(protected).ranges.first() is some(both) { fail :protected_member(both.first) }
 }
 
 // Covers the set as `cover` does, but with blocks that hold no protected address. It fails as
@@ -333,6 +338,41 @@ pub fn PrefixSet.protected_cover(self, protected: PrefixSet, limit: Int) -> Cove
   least = @least_limit(protected)
   if limit < least { fail :below_least_limit(limit, least) }
   @with_added(cover.tightest(@width, @blocks(), protected.ranges, limit))
+}
+
+// Covers the set with the fewest blocks that hold no protected address and add at most `budget`
+// addresses. It's the cover that `protected_cover` gives for that many blocks. It fails as
+// `least_limit` does, and never for its budget.
+//
+// It takes several times as long as that `protected_cover`.
+pub fn PrefixSet.cover_within_budget(self, protected: PrefixSet, budget: Nat) -> Cover
+    fails Problem {
+  claim succeeds == @can_protect(protected)
+  claim if @width != protected.width {
+    fails :mixed_widths(expected, protected.width) and expected == @width
+  } else if fails {
+    fails :protected_member(member) and @is_lowest_shared(protected, member.value())
+  }
+
+  claim if succeeds {
+    result.added.value() <= budget.value() and @has_cover(protected, result)
+  }
+
+  claim if succeeds {
+    every rival: List<Prefix> {
+      if @is_safely_covered_by(protected, rival) and @count_added_by(rival) <= budget.value() {
+        result.blocks.size <= rival.size
+      }
+    }
+  }
+
+  claim if succeeds { result == @protected_cover(protected, result.blocks.size) }
+
+  @check_can_protect(protected)
+  shortest = cover.shortest(@width, @blocks(), protected.ranges, @count().add(budget))
+
+  // Asking again makes sure that both calls choose the same one of several equally good covers.
+  @protected_cover(protected, shortest.size)
 }
 
 // Claims treat an address as a whole number. This says whether the set has such a number.

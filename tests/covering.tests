@@ -161,14 +161,9 @@ test "a cover is as tight wherever its set lies in 128 bits" (
   base: U128,
   pick: u8,
 ) {
-  // Each address of the small set becomes a block of 2^scale addresses.
   scale = Int(pick) % (129 - small_width)
-  start = base.shl(small_width + scale)
   small = set_of(runs)
-  large = PrefixSet.of_prefixes(128, small.blocks().map(block => {
-    Prefix.new(128, start.bit_or(block.first.shl(scale)), 128 - small_width - scale + block.length)
-  }))
-
+  large = model.enlarged(small, base, scale)
   for limit in 1..small.blocks().size {
     (cover, original) = (checked_cover(large, limit), small.cover(limit))
     expect cover.added == original.added.shl(scale)

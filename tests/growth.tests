@@ -1,6 +1,7 @@
 // No claim covers time, so these check how it grows. A test fails if it takes too many steps, and
 // each of these is large enough that it would if its work grew as the square of the set's size.
 
+import big { Nat }
 import prefixset { Prefix, PrefixSet }
 import u128 { wrap }
 import ./model { range }
@@ -64,4 +65,15 @@ test "protected addresses cost by their ranges, and not by their blocks" {
     PrefixSet.of_prefixes(128, starts.map(start => Prefix.new(128, start, 126))).complement()
   expect set.least_limit(protected) == size / 2
   expect "{set.protected_cover(protected, size / 2).added}" == "{size}"
+}
+
+test "a budget is quick if it gives very few blocks, or nearly all" {
+  (budget, blocks, added) = each((617_499, 21, 617_499), (617_498, 22, 617_496), (2, size - 1, 2))
+  cover = spaced(0).cover_within_budget(just(1), Nat.from_u64(u64(budget)))
+  expect cover.blocks.size == blocks and "{cover.added}" == "{added}"
+}
+
+test "a small budget is quick even if the least limit is half of the set's blocks" {
+  protected = spaced(1).intersection(PrefixSet.of_ranges(32, [range(0, 3 * size / 2)]))
+  expect spaced(0).cover_within_budget(protected, Nat.from_u64(2)).blocks.size == size - 1
 }

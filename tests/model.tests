@@ -57,6 +57,15 @@ pub fn wide_set(ends: [(U128, U128)]) -> PrefixSet {
   }))
 }
 
+// Moves a small set into 128 bits, after the leading bits `base`. Each of its addresses becomes a
+// block of 2^scale.
+pub fn enlarged(small: PrefixSet, base: U128, scale: Size) -> PrefixSet {
+  start = base.shl(small_width + scale)
+  PrefixSet.of_prefixes(128, small.blocks().map(block => {
+    Prefix.new(128, start.bit_or(block.first.shl(scale)), 128 - small_width - scale + block.length)
+  }))
+}
+
 // Costs compare by the addresses that a cover adds, and then by its number of blocks.
 pub data Cost { added: Int, blocks: Int }
 

@@ -1,9 +1,10 @@
 // Tests the calls that take a second set of protected addresses.
 
 import big { Nat }
-import prefixset { Cover, Prefix, PrefixSet, Range, Width }
+import prefixset { Cover, Prefix, PrefixSet, Width }
+import random
 import u128 { U128, wrap }
-import ./model { Cost, Run, Small, from_members, model_of, plain_lowest_costs, range, small_width }
+import ./model { Run, Small, from_members, model_of, plain_lowest_costs, range, small_width }
 
 fn addresses(width: Width, members: [Int]) -> PrefixSet {
   PrefixSet.of_ranges(width, members.map(member => range(member, member)))
@@ -39,6 +40,13 @@ fn expect_model_answers(width: Width, members: [Bool], wanted: [Bool]) {
       expect set.protected_cover(protected, limit) fails :below_least_limit(limit, least)
     }
   }
+
+  for budget in 0..=members.count(is_member => not is_member) {
+    fewest = costs.find_where(lowest => lowest is some(cost) and cost.added <= budget)
+    cover = set.cover_within_budget(protected, nat(budget))
+    expect fewest == cover.blocks.size
+    expect cover == set.protected_cover(protected, cover.blocks.size)
+  }
 }
 
 test "every 3-bit set gets the model's answers, whatever is protected" {
@@ -66,6 +74,45 @@ test "with nothing protected, a set gets its plain cover" (runs: List<Run>) {
   }
 }
 
+// The model's sets have too few blocks for the search to go far.
+test "a budget finds its limit wherever that lies among hundreds" {
+  var rng = random.new(each(1, 2))
+  set = addresses(12, List.filled_by(200, _ => rng.below(4096)))
+  protected = addresses(12, List.filled_by(each(0, 3, 30), _ => rng.below(4096))).difference(set)
+  least = set.least_limit(protected)
+  covers =
+    List.filled_by(set.blocks().size + 1 - least, at => set.protected_cover(protected, least + at))
+  for at, cover in covers {
+    expect set.cover_within_budget(protected, cover.added) == covers[cover.blocks.size - least]
+    if cover.added.checked_sub(nat(1)) is some(less) {
+      next =
+        covers[at..].first_where(other => other.added != cover.added) else panic("the last adds 0")
+      expect set.cover_within_budget(protected, less) == next
+    }
+  }
+}
+
+test "the answers are as good wherever the sets lie in 128 bits" (
+  runs: List<Run>,
+  wanted: [Small; 2],
+  base: U128,
+  pick: u8,
+) {
+  scale = Int(pick) % (129 - small_width)
+  small = model.set_of(runs)
+  small_protected = addresses(small_width, [wanted[0], wanted[1]]).difference(small)
+  set = model.enlarged(small, base, scale)
+  protected = model.enlarged(small_protected, base, scale)
+  least = set.least_limit(protected)
+  expect least == small.least_limit(small_protected)
+  for limit in least..small.blocks().size {
+    cover = checked_cover(set, protected, limit)
+    original = small.protected_cover(small_protected, limit)
+    expect cover.added == original.added.shl(scale) and cover.blocks.size == original.blocks.size
+    expect set.cover_within_budget(protected, cover.added).blocks.size == cover.blocks.size
+  }
+}
+
 test "a protected address between two blocks keeps them apart" {
   (set, protected) = (addresses(4, [0, 2, 3, 8, 11]), addresses(4, [1]))
   expect set.least_limit(PrefixSet.empty(4)) == 1
@@ -78,11 +125,14 @@ test "a protected address beyond the whole set still splits its cover" {
   (set, protected) = (addresses(4, [0, 2, 3, 8, 11]), addresses(4, [15]))
   expect set.least_limit(protected) == 2
   expect shown(checked_cover(set, protected, 2)) == "[0x0/2, 0x8/2] adds 3"
+  expect shown(set.cover_within_budget(protected, nat(100))) == "[0x0/2, 0x8/2] adds 3"
 }
 
 test "a set whose complement is protected needs all of its own blocks" {
   set = addresses(4, [0, 2, 3, 8, 11])
   expect set.least_limit(set.complement()) == 4
+  expect shown(set.cover_within_budget(set.complement(), nat(100)))
+    == "[0x0/4, 0x2/3, 0x8/4, 0xb/4] adds 0"
 }
 
 test "an IPv4 blocklist spares a partner's network" {
@@ -96,6 +146,9 @@ test "an IPv4 blocklist spares a partner's network" {
   expect set.least_limit(partner) == 4
   sparing = "[0xc0000200/26, 0xc0000240/27, 0xc6336400/28, 0xcb007108/29] adds 4"
   for limit in [4, 5] { expect shown(checked_cover(set, partner, limit)) == sparing }
+  expect shown(set.cover_within_budget(partner, nat(36))) == sparing
+  expect shown(set.cover_within_budget(PrefixSet.empty(32), nat(36)))
+    == "[0xc0000200/25, 0xc6336400/28, 0xcb007108/29] adds 36"
 }
 
 test "a protected cover spends a block only if it spares an address" {
@@ -104,6 +157,31 @@ test "a protected cover spends a block only if it spares an address" {
   for limit in 5..=7 {
     expect shown(checked_cover(set, protected, limit)) == expected
   }
+
+  expect shown(set.cover_within_budget(protected, nat(3))) == expected
+  expect set.cover_within_budget(protected, nat(1)).blocks.size == 8
+}
+
+test "a larger budget buys a shorter cover" {
+  set = PrefixSet.of_ranges(5, [range(1, 3), range(5, 30)])
+  for budget, size in [9, 6, 5, 1] {
+    cover = set.cover_within_budget(PrefixSet.empty(5), nat(budget))
+    expect cover.blocks.size == size and cover.added == nat(budget)
+  }
+}
+
+test "a budget can be as large as the widest space, or larger" {
+  set = model.wide_set([(u128.zero, u128.zero), (u128.max_value, u128.max_value)])
+  (nothing, middle) = (PrefixSet.empty(128), wrap(1).shl(127))
+  gap = Nat.from_limbs([0xffff_ffff_ffff_fffe, 0xffff_ffff_ffff_ffff])
+  one_less = Nat.from_limbs([0xffff_ffff_ffff_fffd, 0xffff_ffff_ffff_ffff])
+  huge = nat(1).shl(200)
+  whole = Cover { blocks: [Prefix.new(128, u128.zero, 0)], added: gap }
+  exact = Cover { blocks: set.blocks(), added: nat(0) }
+  expect set.cover_within_budget(nothing, gap) == whole
+  expect set.cover_within_budget(nothing, huge) == whole
+  expect set.cover_within_budget(nothing, one_less) == exact
+  expect set.cover_within_budget(model.wide_set([(middle, middle)]), huge) == exact
 }
 
 // No proof covers the stack, so this makes the recursion as deep as it can be.
@@ -119,6 +197,7 @@ test "an empty set needs no blocks, even if every address is protected" {
   (set, protected) = (PrefixSet.empty(8), PrefixSet.full(8))
   expect set.least_limit(protected) == 0
   expect shown(checked_cover(set, protected, 0)) == "[] adds 0"
+  expect shown(set.cover_within_budget(protected, nat(each(0, 1, 1000)))) == "[] adds 0"
 }
 
 test "the one address of width 0 needs a block" {

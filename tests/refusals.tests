@@ -1,5 +1,6 @@
 // Each message comes from a real refusal, and its numbers differ, so that a swap would show.
 
+import big { Nat }
 import prefixset { Prefix, PrefixSet, Problem, Range }
 import u128 { wrap }
 import ./model { range }
@@ -71,6 +72,7 @@ test "a prefix with several faults is refused for its length, and then for its a
 fn expect_protection_refused(protected: PrefixSet, expected: Str) {
   set = PrefixSet.of_ranges(4, [range(0, 0), range(2, 3), range(8, 8), range(11, 11)])
   expect message(() => set.least_limit(protected)) == expected
+  expect message(() => set.cover_within_budget(protected, Nat.zero())) == expected
   for limit in [-1, 3, 100] {
     expect message(() => set.protected_cover(protected, limit)) == expected
   }
