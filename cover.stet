@@ -23,7 +23,7 @@ import ./ranges { Range, is_canonical }
 // limit from `lowest_limit` up.
 type Plan {
   hull: Prefix,
-  block_count: Size,
+  block_count: ProofOnly<Size>,
   needed: Size,
   lowest_limit: Size,
   choices: List<Choice>,
@@ -108,7 +108,7 @@ fn Plan.of(width: Width, blocks: [Prefix], protected: [Range], leeway: Leeway) -
   if blocks.size == 1 {
     return Plan {
       hull: first,
-      block_count: 1,
+      block_count: proof_only(1),
       needed: 1,
       lowest_limit: 1,
       choices: [whole_hull],
@@ -180,7 +180,14 @@ fn Plan.join(
     choices.push(if limit == 1 { whole_hull } else { halves.best_choice(hull, limit) })
   }
 
-  Plan { hull, block_count, needed, lowest_limit, choices, halves: Box.of(halves) }
+  Plan {
+    hull,
+    block_count: proof_only(block_count),
+    needed,
+    lowest_limit,
+    choices,
+    halves: Box.of(halves),
+  }
 }
 
 fn Plan.highest_limit(self) -> Int { @lowest_limit + @choices.size - 1 }
