@@ -48,9 +48,19 @@ fn shortest_within(
   claim if result is none { min(leeway.slack, leeway.excess) < distance }
 
   plan = Plan.of(width, blocks, protected, leeway)
+  proof table_is_a_floor(plan, protected, blocks, blocks.size)
   at = try plan.choices.find_where(choice => choice.count_held(plan.hull).compare(room) <= 0)
   if at == 0 and plan.lowest_limit > plan.needed { return none }
-  plan.cover(plan.lowest_limit + at)
+  limit = plan.lowest_limit + at
+  chosen = plan.cover(limit)
+  proof only_the_hull_counts(plan.hull, chosen, chosen)
+  prove every rival: List<Prefix> {
+    if covers_within(rival, blocks, protected, room.value()) { limit <= rival.size }
+  } by {
+    table_is_a_floor(plan, protected, rival, limit - 1)
+  }
+
+  chosen
 }
 
 // Counts the addresses that a choice holds, which can be as many as 2^128.

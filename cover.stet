@@ -146,6 +146,7 @@ fn Plan.of(width: Width, blocks: [Prefix], protected: [Range], leeway: Leeway) -
     halves.lower.needed + halves.upper.needed
   }
 
+  proof fork_needs(hull, halves, blocks, cut, protected, needed)
   Plan.join(hull, blocks.size, needed, halves, leeway)
 }
 

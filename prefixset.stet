@@ -275,7 +275,10 @@ pub fn PrefixSet.cover(self, limit: Int) -> Cover fails Problem {
   }
 
   if limit < 0 or (limit == 0 and not @is_empty()) { fail :limit_too_low(limit) }
-  @with_added(cover.tightest(@width, @blocks(), [], limit))
+  exact = @blocks()
+  proof added_by_any_cover(self, exact)
+  proof protection.one_is_enough_if_none_is_protected(@width, exact)
+  @with_added(cover.tightest(@width, exact, [], limit))
 }
 
 // Counts the addresses that some blocks add to the set.
@@ -303,12 +306,23 @@ pub fn PrefixSet.least_limit(self, protected: PrefixSet) -> Size fails Problem {
   claim if succeeds { @is_least_limit(protected, result) }
 
   @check_can_protect(protected)
-  protection.least_limit(@width, @blocks(), protected.ranges)
+  exact = @blocks()
+  proof needed_is_least(self, protected, exact)
+  protection.least_limit(@width, exact, protected.ranges)
 }
 
 // A cover can't both hold an address and leave it out, and neither wish outranks the other.
 fn PrefixSet.check_can_protect(self, protected: PrefixSet) fails Problem {
-  if @intersection(protected).ranges.first() is some(both) { fail :protected_member(both.first) }
+  claim succeeds == @can_protect(protected)
+  claim if @width != protected.width {
+    fails :mixed_widths(expected, protected.width) and expected == @width
+  } else if fails {
+    fails :protected_member(member) and @is_lowest_shared(protected, member.value())
+  }
+
+  both = @intersection(protected)
+  prove both.ranges.size == 0 or both.holds(both.ranges[0].start())
+  if both.ranges.first() is some(lowest) { fail :protected_member(lowest.first) }
 }
 
 // Covers the set as `cover` does, but with blocks that hold no protected address. It fails as
@@ -335,9 +349,14 @@ pub fn PrefixSet.protected_cover(self, protected: PrefixSet, limit: Int) -> Cove
 
   claim if succeeds { @has_no_better_cover(protected, limit, result) }
 
-  least = @least_limit(protected)
+  @check_can_protect(protected)
+  exact = @blocks()
+  proof needed_is_least(self, protected, exact)
+  least = protection.least_limit(@width, exact, protected.ranges)
   if limit < least { fail :below_least_limit(limit, least) }
-  @with_added(cover.tightest(@width, @blocks(), protected.ranges, limit))
+  proof in_terms_of_blocks(self, protected, exact)
+  proof added_by_any_cover(self, exact)
+  @with_added(cover.tightest(@width, exact, protected.ranges, limit))
 }
 
 // Covers the set with the fewest blocks that hold no protected address and add at most `budget`
@@ -369,7 +388,10 @@ pub fn PrefixSet.cover_within_budget(self, protected: PrefixSet, budget: Nat) ->
   claim if succeeds { result == @protected_cover(protected, result.blocks.size) }
 
   @check_can_protect(protected)
-  shortest = cover.shortest(@width, @blocks(), protected.ranges, @count().add(budget))
+  exact = @blocks()
+  proof in_terms_of_blocks(self, protected, exact)
+  proof added_by_any_cover(self, exact)
+  shortest = cover.shortest(@width, exact, protected.ranges, @count().add(budget))
 
   // Asking again makes sure that both calls choose the same one of several equally good covers.
   @protected_cover(protected, shortest.size)

@@ -3,6 +3,8 @@
 // Two neighboring blocks of the set are kept apart if the smallest block around them has a
 // protected address. A cover needs a new block after each such pair, and nowhere else.
 
+part proofs/protection
+
 import ./address { Width }
 import ./prefix { Prefix, are_in_order }
 import ./ranges { Range, is_canonical }
@@ -32,6 +34,9 @@ pub fn least_limit(width: Width, blocks: [Prefix], protected: [Range]) -> Size {
     hull = Prefix.around(width, pair)
     reaches_below = next > 0 and hull.first <= protected[next - 1].last
     reaches_above = next < protected.size and protected[next].first <= hull.last()
+    proof the_hull_decides(hull, blocks[at - 1], blocks[at], protected)
+    prove (reaches_below or reaches_above) == not is_clear(hull, protected)
+    prove blocks[..at + 1][..at] == blocks[..at]
     if reaches_below or reaches_above { needed += 1 }
   }
 

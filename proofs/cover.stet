@@ -19,12 +19,12 @@ proof fn no_rival_does_better(plan: Plan, protected: [Range], rival: [Prefix], l
   }
 
   hull = plan.hull
-  cover_needs_a_block(plan, rival)
+  cover_has_what_is_needed(plan, protected, rival)
   if plan.halves is some(halves) and not (any other in rival { other.encloses(hull) }) {
     (lower, upper) = (halves.lower, halves.upper)
     halves_share_no_block(hull, halves, rival)
-    cover_needs_a_block(lower, rival)
-    cover_needs_a_block(upper, rival)
+    cover_has_what_is_needed(lower, protected, rival)
+    cover_has_what_is_needed(upper, protected, rival)
 
     // A half that gets more blocks than it has leaves passes the rest to the other.
     share =
@@ -37,6 +37,7 @@ proof fn no_rival_does_better(plan: Plan, protected: [Range], rival: [Prefix], l
   } else {
     // The hull is a leaf, or the rival takes it whole. Either way, the rival spares none of it.
     prove every x in hull.start()..hull.end() { holds(rival, x) }
+    count_is_bounded(hull.start(), hull.end(), x => holds(rival, x))
   }
 }
 
@@ -63,12 +64,14 @@ proof fn halves_share_no_block(hull: Prefix, halves: Halves, rival: [Prefix]) {
   }
 }
 
-proof fn cover_needs_a_block(plan: Plan, rival: [Prefix]) {
-  require plan.is_covered_by(rival)
-  claim count_touching(rival, plan.hull) >= 1
+proof fn cover_has_what_is_needed(plan: Plan, protected: [Range], rival: [Prefix]) {
+  require plan.is_covered_by(rival), plan.heeds(protected), are_clear(rival, protected)
+  claim count_touching(rival, plan.hull) >= plan.needed
 
   if plan.halves is some(halves) {
-    cover_needs_a_block(halves.lower, rival)
+    cover_has_what_is_needed(halves.lower, protected, rival)
+    cover_has_what_is_needed(halves.upper, protected, rival)
+    if plan.needed > 1 { halves_share_no_block(plan.hull, halves, rival) }
   } else {
     prove plan.holds(plan.hull.start()) and holds(rival, plan.hull.start())
   }
@@ -169,5 +172,42 @@ proof fn no_block_crosses_the_middle(hull: Prefix, blocks: [Prefix], width: Int)
 
   prove every block in blocks { not block.crosses(hull.middle()) } by {
     prefix.crossing_the_middle(hull, block)
+  }
+}
+
+// What a fork needs, given what its halves do.
+proof fn fork_needs(
+  hull: Prefix,
+  halves: Halves,
+  blocks: [Prefix],
+  cut: Int,
+  protected: [Range],
+  needed: Int,
+) {
+  require 0 < cut < blocks.size, are_in_order(blocks, hull.width), is_hull_of(hull, blocks)
+  require blocks[cut - 1].end() <= hull.middle() <= blocks[cut].start(), halves.divide(hull)
+  require halves.lower.heeds(protected), halves.upper.heeds(protected)
+  require halves.lower.needed == blocks_needed(blocks[..cut], protected)
+  require halves.upper.needed == blocks_needed(blocks[cut..], protected)
+  require needed
+    == if is_clear(hull, protected) { 1 } else { halves.lower.needed + halves.upper.needed }
+  claim needed == blocks_needed(blocks, protected) and halves.can_need(hull, needed)
+
+  protection.the_hull_decides(hull, blocks[cut - 1], blocks[cut], protected)
+  protection.needs_add_up(blocks, protected, cut)
+}
+
+// No rival within a limit holds fewer addresses than the plan's table says.
+proof fn table_is_a_floor(plan: Plan, protected: [Range], rival: [Prefix], limit: Int) {
+  require plan.heeds(protected), are_clear(rival, protected), plan.is_covered_by(rival)
+  claim rival.size >= plan.needed
+  claim if plan.has_limit(limit) and rival.size <= limit {
+    total_size(rival) >= plan.hull.size() - plan.spared(limit)
+  }
+
+  cover_has_what_is_needed(plan, protected, rival)
+  count_around(rival, 0, plan.hull, 1 << 128)
+  if plan.has_limit(limit) and rival.size <= limit {
+    no_rival_does_better(plan, protected, rival, limit)
   }
 }

@@ -42,3 +42,13 @@ pub proof fn hull_stays_in_its_half(hull: Prefix, inner: Prefix, first: Int, las
     address.blocks_nest(half, hull.free_bits() - 1, inner.middle(), inner.free_bits() - 1)
   }
 }
+
+pub proof fn overlapping_blocks_nest(a: Prefix, b: Prefix) {
+  claim a.end() <= b.start() or b.end() <= a.start() or a.encloses(b) or b.encloses(a)
+
+  if a.free_bits() <= b.free_bits() {
+    address.blocks_nest(a.start(), a.free_bits(), b.start(), b.free_bits())
+  } else {
+    address.blocks_nest(b.start(), b.free_bits(), a.start(), a.free_bits())
+  }
+}

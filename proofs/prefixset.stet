@@ -17,3 +17,69 @@ proof fn extra_counts_as_added(set: PrefixSet, parts: [Prefix], extra: PrefixSet
 
   claim count_in(0, 1 << 128, x => extra.holds(x)) == set.count_added_by(parts)
 }
+
+// The claims speak of protected addresses, and the search of protected ranges.
+proof fn clear_means_safe(set: PrefixSet, protected: PrefixSet, parts: [Prefix]) {
+  claim set.is_safely_covered_by(protected, parts)
+    == (set.is_covered_by(parts) and protection.are_clear(parts, protected.ranges))
+
+  if set.is_safely_covered_by(protected, parts) {
+    prove every part in parts { protection.is_clear(part, protected.ranges) } by {
+      prove prefix.holds(parts, part.start()) and not protected.holds(part.start())
+      prove every range in protected.ranges {
+        protected.holds(range.start()) and not prefix.holds(parts, range.start())
+      }
+    }
+  }
+}
+
+// Restates what the claims say of any cover in terms of the set's own blocks.
+proof fn in_terms_of_blocks(set: PrefixSet, protected: PrefixSet, exact: [Prefix]) {
+  require set.is_listed_by(exact), set.can_protect(protected)
+  claim protection.are_clear(exact, protected.ranges)
+  claim every parts: List<Prefix> {
+    set.is_safely_covered_by(protected, parts)
+      == (cover.covers(parts, exact) and protection.are_clear(parts, protected.ranges))
+  } by {
+    clear_means_safe(set, protected, parts)
+  }
+
+  clear_means_safe(set, protected, exact)
+}
+
+proof fn added_by_any_cover(set: PrefixSet, exact: [Prefix]) {
+  require set.is_listed_by(exact)
+  claim cover.total_size(exact) == count_in(0, 1 << 128, x => set.holds(x))
+  claim every parts: List<Prefix> {
+    if cover.covers(parts, exact) {
+      set.count_added_by(parts) == cover.total_size(parts) - cover.total_size(exact)
+    }
+  } by {
+    added_is_the_difference(set, parts)
+  }
+}
+
+proof fn needed_is_least(set: PrefixSet, protected: PrefixSet, exact: [Prefix]) {
+  require set.is_listed_by(exact),
+    set.can_protect(protected),
+    prefix.are_in_order(exact, set.width),
+    exact.size <= 1 << 48
+
+  spec needed = protection.blocks_needed(exact, protected.ranges)
+  claim set.is_least_limit(protected, needed)
+
+  in_terms_of_blocks(set, protected, exact)
+  protection.some_cover_has_no_more(exact, protected.ranges)
+  prove every parts: List<Prefix> {
+    if protection.is_least_cover(parts, exact, protected.ranges) {
+      cover.covers(parts, exact) and set.is_safely_covered_by(protected, parts)
+    }
+  }
+
+  prove every rival: List<Prefix> {
+    if exact.size > 0 and set.is_safely_covered_by(protected, rival) { needed <= rival.size }
+  } by {
+    prove every block in exact { prefix.holds(exact, block.start()) }
+    protection.no_cover_has_fewer(set.width, exact, protected.ranges, rival)
+  }
+}
