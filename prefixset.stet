@@ -540,3 +540,62 @@ pub proof fn equal_sets_same_cover(a: PrefixSet, b: PrefixSet, limit: Int) {
   require a == b
   claim if a.cover(limit) returns first and b.cover(limit) returns second { first == second }
 }
+
+// With nothing protected, a protected cover is the very cover that `cover` gives.
+pub proof fn nothing_protected_same_cover(set: PrefixSet, protected: PrefixSet, limit: Int) {
+  require every x in 0..1 << 128 { not protected.holds(x) }
+  claim if set.cover(limit) returns plain and set.protected_cover(protected, limit) returns found {
+    found == plain
+  }
+
+  ranges.canonical_is_unique(protected.ranges, [])
+}
+
+// A protected cover, or one within a budget, also lists the same blocks when it's loaded back.
+pub proof fn safe_cover_loads_back(set: PrefixSet, protected: PrefixSet, found: Cover) {
+  require set.has_cover(protected, found)
+  claim if PrefixSet.of_prefixes(set.width, found.blocks) returns loaded
+      and loaded.blocks() returns listed {
+    listed == found.blocks
+  }
+
+  if PrefixSet.of_prefixes(set.width, found.blocks) returns loaded
+      and loaded.blocks() returns listed {
+    blocks.merged_is_unique(set.width, listed, found.blocks)
+  }
+}
+
+// How the two sets were built doesn't decide which cover they get, for a limit or for a budget.
+pub proof fn equal_inputs_same_safe_cover(
+  a: PrefixSet,
+  b: PrefixSet,
+  a_protected: PrefixSet,
+  b_protected: PrefixSet,
+  limit: Int,
+  budget: Nat,
+) {
+  require a == b, a_protected == b_protected
+  claim if a.protected_cover(a_protected, limit) returns first
+      and b.protected_cover(b_protected, limit) returns second {
+    first == second
+  }
+
+  claim if a.cover_within_budget(a_protected, budget) returns first
+      and b.cover_within_budget(b_protected, budget) returns second {
+    first == second
+  }
+}
+
+// The harm that protection is there to prevent: a rule of the firewall matches a partner's address.
+pub proof fn no_block_has_a_protected_address(
+  set: PrefixSet,
+  protected: PrefixSet,
+  limit: Int,
+  budget: Nat,
+  member: Address,
+  block: Prefix,
+) {
+  require protected.has(member) returns true, block.has(member) returns true
+  claim if set.protected_cover(protected, limit) returns found { not found.blocks.has(block) }
+  claim if set.cover_within_budget(protected, budget) returns found { not found.blocks.has(block) }
+}
