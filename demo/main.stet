@@ -1,6 +1,7 @@
 // Fits a list of blocked IPv4 networks into a firewall that has room for only a few rules.
 
 import addr { Addr }
+import big { Nat }
 import prefixset { Prefix, PrefixSet, Range }
 import u128
 
@@ -32,13 +33,17 @@ fn main() {
   blocked = reported.union(scanners).difference(partners)
   Console.print("{blocked.count()} addresses: {describe(blocked.blocks())}")
 
-  for limit in [6, 4, 3] {
-    cover = blocked.cover(limit)
+  // A plain cover could add the partners back, so they have to be protected as well as subtracted.
+  least = blocked.least_limit(partners)
+  Console.print("Sparing the partners takes at least {least} rules.")
+  for limit in [6, least] {
+    cover = blocked.protected_cover(partners, limit)
     Console.print("{limit} rules add {cover.added}: {describe(cover.blocks)}")
-
-    // A cover may add any address, even one that was subtracted on purpose.
-    if PrefixSet.of_prefixes(width, cover.blocks).overlaps(partners) {
-      Console.print("  That would block a partner.")
-    }
   }
+
+  budget = Nat.from_u64(3)
+  shortest = blocked.cover_within_budget(partners, budget)
+  Console.print(
+    "Adding at most {budget} takes {shortest.blocks.size} rules, which add {shortest.added}."
+  )
 }
