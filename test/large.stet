@@ -49,6 +49,23 @@ fn time_cover(width: Width, count: Size, limit: Size) {
   check(covered.blocks() == cover.blocks, "the cover's blocks")
 }
 
+fn time_protection(width: Width, count: Size, partners: Size, limit: Size) {
+  protected = PrefixSet.of_prefixes(width, scattered(width, partners, 4))
+  set = PrefixSet.of_prefixes(width, scattered(width, count, 3)).difference(protected)
+  Console.print("{set.blocks().size} blocks of {width} bits, with {partners} protected")
+  least = timed("least limit", () => set.least_limit(protected))
+  loosest = timed("cover with {least}", () => set.protected_cover(protected, least))
+  cover = timed("cover with {limit}", () => set.protected_cover(protected, limit))
+  shortest = timed("cover within its budget", () => set.cover_within_budget(protected, cover.added))
+  check(loosest.blocks.size == least and cover.blocks.size <= limit, "the limits")
+  check(shortest.blocks.size == cover.blocks.size and shortest.added == cover.added, "the budget")
+  for found in [loosest, cover, shortest] {
+    covered = PrefixSet.of_prefixes(width, found.blocks)
+    check(set.is_subset_of(covered) and not covered.overlaps(protected), "the protected cover")
+    check(set.count().add(found.added) == covered.count(), "the added addresses")
+  }
+}
+
 fn main() {
   time_algebra(32, 1_000_000)
   time_algebra(128, 1_000_000)
@@ -56,4 +73,7 @@ fn main() {
   time_cover(128, 100_000, 1_000)
   time_cover(128, 100_000, 99_000)
   time_cover(32, 20_000, 10_000)
+  time_protection(32, 1_000_000, 5, 100)
+  time_protection(128, 100_000, 100, 99_000)
+  time_protection(32, 20_000, 200, 10_000)
 }

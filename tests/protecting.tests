@@ -191,6 +191,7 @@ test "a protected address splits a set that forks at each of 128 bits" {
   expect set.least_limit(protected) == 127
   expect checked_cover(set, protected, 127).blocks
     == [Prefix.new(128, u128.zero, 126)] + singles[2..]
+  expect set.cover_within_budget(protected, nat(2)) == set.protected_cover(protected, 127)
 }
 
 test "an empty set needs no blocks, even if every address is protected" {
