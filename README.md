@@ -3,12 +3,14 @@
 Sets of fixed-width addresses, such as IP addresses, map tiles or shard keys. Build a set from
 prefixes or ranges, combine and count sets, and list one as the fewest aligned blocks. Where there's
 only room for a few blocks, as in a firewall, find the cover that admits the fewest extra addresses.
+You can say which addresses a cover must never add, and how many it may.
 
 ## Using it
 
 Add this folder to your project with `stet add DIR local/prefixset`.
 
 ```stet
+import big { Nat }
 import local/prefixset { Prefix, PrefixSet, Range }
 import u128 { wrap }
 
@@ -21,8 +23,22 @@ fn main() {
 
   cover = set.cover(2)
   Console.print("{cover.blocks} adds {cover.added}")  // [0x10/4, 0x20/5] adds 2
+
+  // That cover added 0x20. These never do.
+  protected = PrefixSet.of_prefixes(8, [Prefix.new(8, wrap(0x20), 8)])
+  Console.print("{set.least_limit(protected)} blocks or more")  // 4 blocks or more
+  safe = set.protected_cover(protected, 4)
+  Console.print("{safe.blocks} adds {safe.added}")  // [0x10/4, 0x21/8, 0x22/7, 0x24/6] adds 1
+
+  // The fewest blocks that add at most 10 addresses, with nothing protected.
+  shortest = set.cover_within_budget(PrefixSet.empty(8), Nat.from_u64(10))
+  Console.print("{shortest.blocks} adds {shortest.added}")  // [0x10/4, 0x20/5] adds 2
 }
 ```
+
+**A cover near the least limit can add a great many addresses,** since it may take in nearly all that
+you didn't protect. The 300,000 multiples of 3 from 0 up, with 1 protected, have a least limit of 20,
+and that cover adds 748,571. So look at `added`, or give a budget.
 
 A width is from 0 to 128 bits. An address is a `U128` that's less than 2^`width`. A larger one isn't
 cut down to fit: it's refused, whether you build with it or look it up with `has`. `u128.wrap`
@@ -30,7 +46,7 @@ makes an address from an integer, but sets all the high bits of a negative one, 
 64-bit key write `u128.wrap(u64.wrap(key))`.
 
 Counts are `big.Nat`s, since a set can have 2^128 addresses. demo/main.stet is a longer program,
-which fits an IPv4 blocklist into a small firewall.
+which fits an IPv4 blocklist into a small firewall without blocking its partners.
 
 | Call | What it gives |
 |-|-|
@@ -43,7 +59,10 @@ which fits an IPv4 blocklist into a small firewall.
 | `has(address)`, `is_empty()`, `is_subset_of`, `overlaps`, `==` | A Bool. |
 | `count()` | The number of addresses. |
 | `blocks()`, `ranges` | The fewest blocks, or the fewest ranges, in ascending order. |
-| `cover(limit)` | At most `limit` `blocks`, and the number of addresses that they `added`. It adds the fewest, and a tie goes to fewer blocks. |
+| `cover(limit)` | At most `limit` `blocks`, and the number of addresses that they `added`. It adds the fewest, and a tie goes to fewer blocks. It may add any address, even one that you subtracted. |
+| `protected_cover(protected, limit)` | The same, among the covers that hold no address of the set `protected`, which may be empty. |
+| `least_limit(protected)` | The fewest blocks that such a cover can have. It's 0 for an empty set. |
+| `cover_within_budget(protected, budget)` | The protected cover with the fewest blocks that adds at most `budget` addresses. That's a `Nat` of any size, and 0 gives the set's own blocks. |
 
 A call that's refused fails with a `Problem`:
 
@@ -53,8 +72,12 @@ A call that's refused fails with a `Problem`:
 | `:bad_length` | A prefix's length is negative, or more than its width. |
 | `:misaligned` | `Prefix.new` is given bits after the prefix, as in 10.1.2.3/8. |
 | `:backwards` | `Range.new` is given a `first` that's after `last`. |
-| `:mixed_widths` | Sets or prefixes of different widths are combined. |
-| `:limit_too_low` | A cover's limit is negative, or is 0 and the set isn't empty. |
+| `:mixed_widths` | Sets or prefixes of different widths are combined, or the protected set has another width. |
+| `:limit_too_low` | `cover`'s limit is negative, or is 0 and the set isn't empty. |
+| `:protected_member` | An address is both in the set and protected. It gives the lowest. |
+| `:below_least_limit` | `protected_cover`'s limit is below the least limit. It gives both. |
+
+The calls that take a protected set check its width first, then its addresses, and last any limit.
 
 A width outside 0 to 128 panics, so check one that comes from input with `Width.of(n)`.
 
@@ -80,6 +103,23 @@ about 110 for a long one in 128 bits. So check `blocks().size` before you cover 
 | 9,000 long ranges in 128 bits | 1,000,000 | 1,000 | 3 s | 1.2 GB |
 | 100,000 long ranges in 128 bits | 11,000,000 | 10 | 4 s | 5 GB |
 
+`least_limit` takes one to two times as long as `blocks()`. A protected cover's time and memory grow as
+a plain one's do, and the protected set costs by its ranges, so it can be a complement. A budget
+searches the limits from both ends, and takes several times as long as the cover that it finds.
+
+Here each budget is what the cover at that limit adds, and the memory is for all three calls.
+
+| The set | Blocks | Protected | Limit | `least_limit` | `protected_cover` | `cover_within_budget` | Memory |
+|-|-:|-|-:|-:|-:|-:|-:|
+| Scattered prefixes | 20,000 | 200 prefixes | 2,000 | under 1 ms | 0.07 s | 0.2 s | 15 MB |
+| Scattered prefixes | 100,000 | 20 prefixes | 1,000 | 3 ms | 0.2 s | 1.3 s | 60 MB |
+| Scattered prefixes | 100,000 | 20 prefixes | 50,000 | 3 ms | 6 s | 28 s | 90 MB |
+| Scattered prefixes | 100,000 | 20 prefixes | 99,000 | 3 ms | 0.3 s | 1.3 s | 80 MB |
+| Scattered prefixes | 1,000,000 | 20 prefixes | 1,000 | 40 ms | 3 s | 13 s | 600 MB |
+| 9,000 long ranges in 128 bits | 1,000,000 | 20 prefixes | 1,000 | 60 ms | 4 s | 19 s | 1.2 GB |
+| 9,000 long ranges in 128 bits | 1,000,000 | Its complement | 1,000,000 | 60 ms | 0.1 s | 0.6 s | 370 MB |
+| 100,000 long ranges in 128 bits | 11,000,000 | 1 prefix | 30 | 0.7 s | 7 s | 18 s | 6.8 GB |
+
 ## What's proved
 
 These hold for every width and every set.
@@ -94,12 +134,22 @@ These hold for every width and every set.
   that holds just those addresses is shorter, and no list of ranges is shorter than `ranges`.
 - Two sets are equal just if they have the same width and addresses, and so are two prefixes. Equal
   sets list the same blocks, and get the same cover for a limit.
-- A cover keeps to its limit and contains every original address, and its blocks ascend and never
+- `cover` keeps to its limit and contains every original address, and its blocks ascend and never
   overlap. `added` is exactly the number of other addresses in it. No list of blocks within the limit
   that contains the set adds fewer, and none that adds as few is shorter. So raising the limit gives
   more blocks only if they add fewer addresses.
 - A cover's blocks are the fewest that hold its own addresses, and a set that's built from them lists
   the same blocks.
+- A protected cover, and a cover within a budget, contain every original address and no protected one.
+  Their blocks ascend, never overlap and load back as the same blocks, `added` is exact, and equal
+  inputs get the same cover.
+- A protected cover keeps to its limit. Of the lists of blocks within the limit that contain the set
+  and no protected address, none adds fewer, and none that adds as few is shorter. With nothing
+  protected, it's the very cover that `cover` gives.
+- Some list of `least_limit` blocks contains the set and no protected address, and no shorter list
+  does. `protected_cover` refuses a limit just if no such list fits it, and names that least limit.
+- A cover within a budget adds no more than the budget, and no shorter list that contains the set and
+  no protected address does. It's the very cover that `protected_cover` gives for that many blocks.
 - A call fails just in the cases that the table of problems lists. It names the right `Problem`, with
   the values that were refused.
 - Every call ends, and no arithmetic overflows.
@@ -111,15 +161,16 @@ The proofs are about calls that return or are refused, and they take the claims 
 
 - A width outside 0 to 128 panics. So does a backwards range that's written as `Range { first, last }`
   and not built by `Range.new`.
-- `blocks` and `cover` recurse about once for each bit of the width, and would panic if the stack
-  ran out. The tests run both at their deepest.
+- `blocks` and the covers recurse about once for each bit of the width, and would panic if the stack
+  ran out. The tests run each at its deepest.
 
 ## What's only tested
 
 - The wording of a `Problem`'s message, and how a prefix prints.
 - That the example above prints what it says, which test/readme.sh checks in a new project.
 - That building, `has`, the algebra, `blocks`, and a cover whose limit is near 1 or near n don't take
-  quadratic time, which tests/growth.tests checks on 300,000 blocks.
+  quadratic time, which tests/growth.tests checks on 300,000 blocks. It checks the same of
+  `least_limit`, of a protected cover, and of a budget that gives very few blocks or nearly n.
 
 The tests in tests/ also compare the package with plain models, and test/large.stet checks its answers
 on a million prefixes. That script prints its times, but no test fails if the package only gets a few
