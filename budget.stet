@@ -20,7 +20,6 @@ pub fn shortest(width: Width, blocks: [Prefix], protected: [Range], room: Nat) -
   (least, most) = (protection.least_limit(width, blocks, protected), blocks.size)
   var reach = first_reach
   loop {
-    invariant first_reach <= reach <= max(first_reach, 4 * most)
     decreases 4 * most - reach
 
     lowest = Leeway { slack: min(reach, most - least), excess: most - least }

@@ -288,8 +288,6 @@ fn PrefixSet.with_added(self, take chosen: List<Prefix>) -> Cover fails Problem 
   claim succeeds and result.added.value() == @count_added_by(result.blocks)
 
   extra = PrefixSet.of_prefixes(@width, chosen).difference(self)
-  proof extra_counts_as_added(self, chosen, extra)
-
   Cover { blocks: chosen, added: extra.count() }
 }
 

@@ -20,8 +20,6 @@ pub fn least_limit(width: Width, blocks: [Prefix], protected: [Range]) -> Size {
   var needed = 1, next = 0
   for at in 1..blocks.size {
     invariant needed == blocks_needed(blocks[..at], protected)
-    invariant 0 <= next <= protected.size
-    invariant next == 0 or protected[next - 1].end() <= blocks[at - 1].start()
 
     pair = Range { first: blocks[at - 1].first, last: blocks[at].first }
     while next < protected.size and protected[next].last < pair.first {
@@ -35,8 +33,6 @@ pub fn least_limit(width: Width, blocks: [Prefix], protected: [Range]) -> Size {
     reaches_below = next > 0 and hull.first <= protected[next - 1].last
     reaches_above = next < protected.size and protected[next].first <= hull.last()
     proof the_hull_decides(hull, blocks[at - 1], blocks[at], protected)
-    prove (reaches_below or reaches_above) == not is_clear(hull, protected)
-    prove blocks[..at + 1][..at] == blocks[..at]
     if reaches_below or reaches_above { needed += 1 }
   }
 

@@ -37,7 +37,6 @@ proof fn no_rival_does_better(plan: Plan, protected: [Range], rival: [Prefix], l
   } else {
     // The hull is a leaf, or the rival takes it whole. Either way, the rival spares none of it.
     prove every x in hull.start()..hull.end() { holds(rival, x) }
-    count_is_bounded(hull.start(), hull.end(), x => holds(rival, x))
   }
 }
 

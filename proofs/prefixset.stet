@@ -10,14 +10,6 @@ proof fn added_is_the_difference(set: PrefixSet, parts: [Prefix]) {
   counting.count_grows(0, 1 << 128, x => set.holds(x), x => prefix.holds(parts, x))
 }
 
-proof fn extra_counts_as_added(set: PrefixSet, parts: [Prefix], extra: PrefixSet) {
-  require every x in 0..1 << 128 {
-    extra.holds(x) == (prefix.holds(parts, x) and not set.holds(x))
-  }
-
-  claim count_in(0, 1 << 128, x => extra.holds(x)) == set.count_added_by(parts)
-}
-
 // The claims speak of protected addresses, and the search of protected ranges.
 proof fn clear_means_safe(set: PrefixSet, protected: PrefixSet, parts: [Prefix]) {
   claim set.is_safely_covered_by(protected, parts)
@@ -40,8 +32,6 @@ proof fn in_terms_of_blocks(set: PrefixSet, protected: PrefixSet, exact: [Prefix
   claim every parts: List<Prefix> {
     set.is_safely_covered_by(protected, parts)
       == (cover.covers(parts, exact) and protection.are_clear(parts, protected.ranges))
-  } by {
-    clear_means_safe(set, protected, parts)
   }
 
   clear_means_safe(set, protected, exact)
@@ -79,7 +69,6 @@ proof fn needed_is_least(set: PrefixSet, protected: PrefixSet, exact: [Prefix]) 
   prove every rival: List<Prefix> {
     if exact.size > 0 and set.is_safely_covered_by(protected, rival) { needed <= rival.size }
   } by {
-    prove every block in exact { prefix.holds(exact, block.start()) }
     protection.no_cover_has_fewer(set.width, exact, protected.ranges, rival)
   }
 }

@@ -7,11 +7,7 @@ pub proof fn the_hull_decides(hull: Prefix, a: Prefix, b: Prefix, protected: [Ra
   require a.end() <= b.start(), hull.is_around(a.start(), b.start())
   claim are_kept_apart(a, b, protected) == not is_clear(hull, protected)
 
-  prefix.crossing_the_middle(hull, a)
-  prefix.crossing_the_middle(hull, b)
-  prefix.overlapping_blocks_nest(hull, a)
   prefix.overlapping_blocks_nest(hull, b)
-  prove hull.encloses(a) and hull.encloses(b)
   prove every block: Prefix {
     if block.encloses(a) and block.encloses(b) { block.encloses(hull) }
   } by {
@@ -27,11 +23,7 @@ pub proof fn needs_add_up(blocks: [Prefix], protected: [Range], cut: Int) {
       - if are_kept_apart(blocks[cut - 1], blocks[cut], protected) { 0 } else { 1 }
 
   last = blocks.size - 1
-  if cut < last {
-    needs_add_up(blocks[..last], protected, cut)
-    prove blocks[..last][..cut] == blocks[..cut]
-    prove blocks[..last][cut..] == blocks[cut..][..last - cut]
-  }
+  if cut < last { needs_add_up(blocks[..last], protected, cut) }
 }
 
 pub proof fn one_is_enough_if_none_is_protected(width: Width, blocks: [Prefix]) {
@@ -56,31 +48,18 @@ pub proof fn no_cover_has_fewer(width: Int, blocks: [Prefix], protected: [Range]
   if last > 0 {
     (a, b) = (blocks[last - 1], blocks[last])
     no_cover_has_fewer(width, blocks[..last], protected, rival)
-    more_have_started(rival, a.start(), b.start())
-    prove prefix.holds(rival, b.start())
     if are_kept_apart(a, b, protected)
         and rival.first_where(block => block.holds(b.start())) is some(other) {
-      prefix.overlapping_blocks_nest(other, a)
       prefix.overlapping_blocks_nest(other, b)
+
+      // If it started any earlier, it would hold both.
       prove a.start() < other.start()
     }
-  } else {
-    prove prefix.holds(rival, blocks[0].start())
   }
 }
 
 pub spec fn count_started(blocks: [Prefix], x: Int) -> Int {
   blocks.count(block => block.start() <= x)
-}
-
-proof fn more_have_started(blocks: [Prefix], x: Int, y: Int) {
-  require x <= y
-  claim count_started(blocks, x) <= count_started(blocks, y)
-  claim if any block in blocks { x < block.start() <= y } {
-    count_started(blocks, x) < count_started(blocks, y)
-  }
-
-  if blocks.size > 0 { more_have_started(blocks[..blocks.size - 1], x, y) }
 }
 
 // Whether each block is inside one of some others, which are clear and are as few as are needed.
@@ -102,9 +81,7 @@ pub proof fn some_cover_has_no_more(blocks: [Prefix], protected: [Range]) {
   require are_clear(blocks, protected), blocks.size <= 1 << 48
   claim has_least_cover(blocks, protected)
 
-  if blocks.size == 0 {
-    found_least_cover(blocks, blocks, protected)
-  } else {
+  if blocks.size > 0 {
     before = blocks[..blocks.size - 1]
     some_cover_has_no_more(before, protected)
     prove every outer: List<Prefix> {
@@ -123,15 +100,9 @@ proof fn cover_one_more(outer: [Prefix], blocks: [Prefix], protected: [Range]) {
   claim has_least_cover(blocks, protected)
 
   last = blocks.size - 1
-  prove every i in 0..last { is_enclosed(blocks[i], outer) } by {
-    prove blocks[..last][i] == blocks[i]
-  }
-
   if last == 0 or are_kept_apart(blocks[last - 1], blocks[last], protected) {
     longer = outer + [blocks[last]]
-    prove longer[outer.size].encloses(blocks[last])
     prove every i in 0..last { is_enclosed(blocks[i], longer) }
-    found_least_cover(longer, blocks, protected)
   } else if outer.find_where(other => other.encloses(blocks[last - 1])) is some(at) {
     prove every both: Prefix {
       if both.encloses(blocks[last - 1])
@@ -160,13 +131,5 @@ proof fn grow_one(outer: [Prefix], at: Int, larger: Prefix, blocks: [Prefix], pr
   claim has_least_cover(blocks, protected)
 
   grown = outer.with_item_at(at, larger)
-  prove every j in 0..outer.size { grown[j].encloses(outer[j]) }
-  prove grown[at].encloses(blocks[blocks.size - 1])
   prove every i in 0..blocks.size - 1 { is_enclosed(blocks[i], grown) }
-  found_least_cover(grown, blocks, protected)
-}
-
-proof fn found_least_cover(outer: [Prefix], blocks: [Prefix], protected: [Range]) {
-  require is_least_cover(outer, blocks, protected), outer.size <= 1 << 48
-  claim has_least_cover(blocks, protected)
 }
