@@ -1,7 +1,10 @@
 # Notes
 
 ## Open questions
-None.
+- What should happen if a longest length forces in a protected address, as /24 does when an entry
+  and a partner share a /24? The ticket doesn't say, and no cover can keep rules 5, 10 and 13. For
+  now the call is refused with a new problem, `:protected_neighbor`, which gives the lowest such
+  address. It comes before any refusal of the limit, since no limit would work (rule 12).
 
 ## Rules that must always hold
 1. A set holds just the addresses that I put in it, and joining, intersecting, subtracting and
@@ -10,9 +13,10 @@ None.
 3. A set's blocks hold just its addresses and never overlap, and no shorter list would do.
 4. Equal sets list the same blocks, however they were built.
 5. A limited cover keeps to my limit, and contains every original address.
-6. A cover reports exactly how many addresses it added.
-7. Of the covers that spare any addresses that I protected, none within my limit adds fewer
-   addresses, and none that adds as few has fewer blocks.
+6. A cover reports exactly how many addresses it added to the set that I gave, including any that a
+   longest length forced in.
+7. Of the covers that spare any addresses that I protected, and keep to any longest length that I
+   gave, none within my limit adds fewer addresses, and none that adds as few has fewer blocks.
 8. If I load a cover back as a set, I get the same blocks.
 9. For any address, either a set and its complement both refuse it as too wide, or exactly one of
    them has it.
@@ -21,6 +25,8 @@ None.
     that spare my protected addresses, none within my budget has fewer blocks.
 12. My limit is refused as too low only if no cover that spares my protected addresses fits it, and
     the limit that I'm told I need is the lowest that works.
+13. A cover never has a block whose length is more than the longest that I gave.
+14. A longest length of the whole width changes nothing.
 
 ## Other rules
 - If several covers tie on both added addresses and blocks, any of them will do, but equal inputs
