@@ -395,6 +395,35 @@ pub fn PrefixSet.cover_within_budget(self, protected: PrefixSet, budget: Nat) ->
   @protected_cover(protected, shortest.size)
 }
 
+// Covers the set as `protected_cover` does, but with no block whose length is more than `longest`.
+// `added` includes the addresses that this forces in.
+//
+// It fails if `longest` is negative or more than the width, and then as `protected_cover` does. If
+// the length forces in a protected address, no limit would do, so it fails with the lowest of those
+// before it looks at the limit.
+//
+// The time grows no faster than `protected_cover`'s.
+pub fn PrefixSet.cover_within_length(self, protected: PrefixSet, limit: Int, longest: Int) -> Cover
+    fails Problem {
+  if longest < 0 or longest > @width { fail :bad_length(longest, @width) }
+  @check_can_protect(protected)
+  forced = @widened(longest)
+  if forced.intersection(protected).ranges.first() is some(lowest) {
+    fail :protected_neighbor(lowest.first, longest)
+  }
+
+  // The tightest cover of whole blocks of that length never splits one, so it keeps to the length.
+  @with_added(forced.protected_cover(protected, limit).blocks)
+}
+
+// Takes in the whole block of a length around each of the set's addresses.
+fn PrefixSet.widened(self, length: Width) -> PrefixSet fails Problem {
+  PrefixSet.of_ranges(@width, @ranges.map(range => Range {
+    first: Prefix.containing(@width, range.first, length).first,
+    last: Prefix.containing(@width, range.last, length).last(),
+  }))
+}
+
 // Claims treat an address as a whole number. This says whether the set has such a number.
 pub spec fn PrefixSet.holds(self, x: Int) -> Bool { ranges.holds(@ranges, x) }
 

@@ -10,6 +10,7 @@ pub type Problem =
   | limit_too_low(Int)
   | protected_member(Address)
   | below_least_limit(Int, Size)
+  | protected_neighbor(Address, Width)
 
 pub Problem is Shown {
   fn text(self) -> Text {
@@ -23,6 +24,8 @@ pub Problem is Shown {
       :limit_too_low(limit) => "the set can't be covered by {limit} blocks"
       :protected_member(address) => "the address {address} is both in the set and protected"
       :below_least_limit(limit, least) => "the limit is {limit}, but must be at least {least}"
+      :protected_neighbor(address, length) =>
+        "the address {address} is protected, but shares a block of length {length} with the set"
     }
   }
 }

@@ -4,10 +4,8 @@ import big { Nat }
 import prefixset { Cover, Prefix, PrefixSet, Width }
 import random
 import u128 { U128, wrap }
-import ./model { Run, Small, from_members, model_of, plain_lowest_costs, range, small_width }
-
-fn addresses(width: Width, members: [Int]) -> PrefixSet {
-  PrefixSet.of_ranges(width, members.map(member => range(member, member)))
+import ./model {
+  Run, Small, addresses, from_members, model_of, nat, plain_lowest_costs, range, shown, small_width,
 }
 
 // Checks all that a protected cover promises, apart from being the tightest.
@@ -20,10 +18,6 @@ fn checked_cover(set: PrefixSet, protected: PrefixSet, limit: Int) -> Cover {
   expect cover.blocks == covered.blocks()
   cover
 }
-
-fn shown(cover: Cover) -> Text { "{cover.blocks} adds {cover.added}" }
-
-fn nat(count: Int) -> Nat { Nat.from_u64(u64(count)) }
 
 // Compares each call with the model. It protects the addresses of `wanted` that aren't in the set.
 fn expect_model_answers(width: Width, members: [Bool], wanted: [Bool]) {

@@ -75,6 +75,7 @@ fn expect_protection_refused(protected: PrefixSet, expected: Str) {
   expect message(() => set.cover_within_budget(protected, Nat.zero())) == expected
   for limit in [-1, 3, 100] {
     expect message(() => set.protected_cover(protected, limit)) == expected
+    expect message(() => set.cover_within_length(protected, limit, 2)) == expected
   }
 }
 
@@ -95,4 +96,30 @@ test "a limit that can't spare the protected addresses is named with the least t
     == "the limit is 2, but must be at least 3"
   expect message(() => PrefixSet.empty(8).protected_cover(PrefixSet.full(8), -1))
     == "the limit is -1, but must be at least 0"
+}
+
+test "a bad longest length is refused before anything else, even for an empty set" {
+  (set, wider) = (PrefixSet.empty(8), PrefixSet.empty(9))
+  longest = each(Int.min_value(), -1, 9, 129, Int.max_value())
+  expected = "a prefix's length must be from 0 to 8, but is {longest}"
+  expect message(() => set.cover_within_length(set, 0, longest)) == expected
+  expect message(() => set.cover_within_length(set, -1, longest)) == expected
+  expect message(() => set.cover_within_length(wider, 0, longest)) == expected
+  expect message(() => PrefixSet.full(8).cover_within_length(PrefixSet.full(8), 1, longest))
+    == expected
+  expect message(() => set.cover_within_length(wider, 0, 4))
+    == "expected a width of 8 bits, but found 9"
+}
+
+test "the lowest protected address that a length forces in is named, whatever the limit" {
+  (set, protected) = (model.addresses(4, [0, 11]), model.addresses(4, [5, 9, 10]))
+  limit = each(-1, 1, 100)
+  expect message(() => set.cover_within_length(protected, limit, 2))
+    == "the address 9 is protected, but shares a block of length 2 with the set"
+}
+
+test "a protected address of the set is named before a lower one that a length forces in" {
+  (set, protected) = (model.addresses(4, [0, 11]), model.addresses(4, [1, 11]))
+  expect message(() => set.cover_within_length(protected, 2, 2))
+    == "the address 11 is both in the set and protected"
 }
