@@ -1,8 +1,8 @@
 // Tests the cover that takes a longest length.
 
-import prefixset { Cover, Prefix, PrefixSet }
-import u128 { wrap }
-import ./model { addresses, nat, range, shown }
+import prefixset { Cover, Prefix, PrefixSet, Width }
+import u128 { U128, wrap }
+import ./model { Run, Small, addresses, from_members, nat, range, shown, small_width }
 
 // Checks all that such a cover promises, apart from being the tightest.
 fn checked_cover(set: PrefixSet, protected: PrefixSet, limit: Int, longest: Int) -> Cover {
@@ -13,6 +13,96 @@ fn checked_cover(set: PrefixSet, protected: PrefixSet, limit: Int, longest: Int)
   expect set.count().add(cover.added) == covered.count()
   expect cover.blocks == covered.blocks()
   cover
+}
+
+// Compares every length and limit with the model. It protects the addresses of `wanted` that aren't
+// in the set.
+fn expect_model_answers(width: Width, members: [Bool], wanted: [Bool]) {
+  outside = List.filled_by(members.size, at => wanted[at] and not members[at])
+  (set, protected) = (from_members(width, members), from_members(width, outside))
+  for longest in 0..=width {
+    costs = model.plain_lowest_costs(members, outside, set.blocks().size + 1, longest)
+    for limit, lowest in costs {
+      if lowest is some(cost) {
+        cover = checked_cover(set, protected, limit, longest)
+        expect cover.added == nat(cost.added) and cover.blocks.size == cost.blocks
+        if longest == width { expect cover == set.protected_cover(protected, limit) }
+      } else if costs.find_where(cost => cost is not none) is some(least) {
+        expect set.cover_within_length(protected, limit, longest) fails :below_least_limit(
+          limit, least,
+        )
+        expect least == set.least_limit(protected)
+      } else {
+        neighbor = wrap(lowest_neighbor(members, outside, members.size >> longest))
+        expect set.cover_within_length(protected, limit, longest) fails :protected_neighbor(
+          neighbor, longest,
+        )
+      }
+    }
+  }
+}
+
+// Finds the lowest protected address that shares a block of some size with a member.
+fn lowest_neighbor(members: [Bool], protected: [Bool], block_size: Size) -> Int {
+  for at, is_protected in protected {
+    start = at - at % block_size
+    if is_protected and members[start..start + block_size].has(true) { return at }
+  }
+
+  panic("nothing else can rule out every limit")
+}
+
+test "every 3-bit set gets the model's answers at every length, whatever is protected" {
+  pattern = each(0..256)
+  for wanted in 0..256 {
+    if (pattern & wanted) == 0 {
+      expect_model_answers(3, model.bits(pattern, 8), model.bits(wanted, 8))
+    }
+  }
+}
+
+test "ranges get the model's answers at every length" (runs: List<Run>, wanted: List<Run>) {
+  expect_model_answers(small_width, model.model_of(runs), model.model_of(wanted))
+}
+
+// Scattered protected addresses would rule out most lengths, so this protects a whole block of 8.
+test "scattered addresses get the model's answers around a protected block" (
+  picks: [Small; 8],
+  partner: Small,
+) {
+  wanted = List.filled_by(64, at => at / 8 == partner / 8)
+  expect_model_answers(
+    small_width,
+    List.filled_by(64, at => picks.has(at) and not wanted[at]),
+    wanted,
+  )
+}
+
+test "a length gives as good a cover wherever the set lies in 128 bits" (
+  runs: List<Run>,
+  base: U128,
+  pick: u8,
+) {
+  scale = Int(pick) % (129 - small_width)
+  small = model.set_of(runs)
+  set = model.enlarged(small, base, scale)
+  for longest in 0..=small_width {
+    for limit in 1..=small.blocks().size {
+      cover = checked_cover(set, PrefixSet.empty(128), limit, 128 - small_width - scale + longest)
+      original = small.cover_within_length(PrefixSet.empty(small_width), limit, longest)
+      expect cover.added == original.added.shl(scale) and cover.blocks.size == original.blocks.size
+    }
+  }
+}
+
+// No proof covers the stack, so this makes the recursion as deep as it can be.
+test "a set that forks at each of 128 bits keeps to a length" {
+  set = PrefixSet.of_prefixes(
+    128,
+    List.filled_by(128, bit => Prefix.new(128, wrap(1).shl(bit), 128)),
+  )
+  (longest, added) = each((128, 2), (127, 128))
+  expect checked_cover(set, PrefixSet.empty(128), 127, longest).added == nat(added)
 }
 
 test "the added addresses include all that a length forces in" {

@@ -82,20 +82,25 @@ pub Cost is Ordered
 
 // The plain way to find the lowest cost for each limit from 0 to `most`: halve the space down to
 // single addresses, and try every split. An entry is none if no cover keeps to its limit without
-// holding a protected address.
-pub fn plain_lowest_costs(members: [Bool], protected: [Bool], most: Size) -> List<Cost?> {
+// holding a protected address, or a block that's been halved more than `longest` times.
+pub fn plain_lowest_costs(
+  members: [Bool],
+  protected: [Bool],
+  most: Size,
+  longest: Int = 128,
+) -> List<Cost?> {
   if not members.has(true) {
     return List.filled(most + 1, some(Cost { added: 0, blocks: 0 }))
   }
 
   whole = Cost { added: members.count(is_member => not is_member), blocks: 1 }
-  is_allowed = not protected.has(true)
+  is_allowed = longest >= 0 and not protected.has(true)
   var lowest =
     List.filled_by(most + 1, limit => if limit > 0 and is_allowed { some(whole) } else { none })
   if members.size == 1 { return lowest }
   half = members.size / 2
-  lower = plain_lowest_costs(members[..half], protected[..half], most)
-  upper = plain_lowest_costs(members[half..], protected[half..], most)
+  lower = plain_lowest_costs(members[..half], protected[..half], most, longest - 1)
+  upper = plain_lowest_costs(members[half..], protected[half..], most, longest - 1)
   for limit in 1..=most {
     for share in 0..=limit {
       if lower[share] is some(a) and upper[limit - share] is some(b) {
