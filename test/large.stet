@@ -66,6 +66,25 @@ fn time_protection(width: Width, count: Size, partners: Size, limit: Size) {
   }
 }
 
+fn time_length(width: Width, count: Size, partners: Size, limit: Size, longest: Width) {
+  // Each partner is a whole block of that length, so that the length can't force it in.
+  networks =
+    scattered(width, partners, 4).map(part => Prefix.containing(width, part.first, longest))
+  protected = PrefixSet.of_prefixes(width, networks)
+  set = PrefixSet.of_prefixes(width, scattered(width, count, 3)).difference(protected)
+  Console.print("{set.blocks().size} blocks of {width} bits, with {partners} protected")
+  unlimited = timed("cover with {limit}", () => set.protected_cover(protected, limit))
+  cover = timed("within /{longest}", () => set.cover_within_length(protected, limit, longest))
+  covered = PrefixSet.of_prefixes(width, cover.blocks)
+  check(
+    cover.blocks.size <= limit and cover.blocks.all(block => block.length <= longest),
+    "the limits",
+  )
+  check(set.is_subset_of(covered) and not covered.overlaps(protected), "the cover within a length")
+  check(set.count().add(cover.added) == covered.count(), "the added addresses")
+  check(longest < width or cover == unlimited, "a length of the whole width")
+}
+
 fn main() {
   time_algebra(32, 1_000_000)
   time_algebra(128, 1_000_000)
@@ -76,4 +95,7 @@ fn main() {
   time_protection(32, 1_000_000, 5, 100)
   time_protection(128, 100_000, 100, 99_000)
   time_protection(32, 20_000, 200, 10_000)
+  time_length(32, 1_000_000, 5, 100, 24)
+  time_length(128, 100_000, 100, 99_000, 128)
+  time_length(32, 20_000, 200, 2_000, 24)
 }

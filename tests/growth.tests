@@ -2,7 +2,7 @@
 // each of these is large enough that it would if its work grew as the square of the set's size.
 
 import big { Nat }
-import prefixset { Prefix, PrefixSet }
+import prefixset { Cover, Prefix, PrefixSet }
 import u128 { wrap }
 import ./model { range }
 
@@ -76,4 +76,21 @@ test "a budget is quick if it gives very few blocks, or nearly all" {
 test "a small budget is quick even if the least limit is half of the set's blocks" {
   protected = spaced(1).intersection(PrefixSet.of_ranges(32, [range(0, 3 * size / 2)]))
   expect spaced(0).cover_within_budget(protected, Nat.from_u64(2)).blocks.size == size - 1
+}
+
+// Each address is in every third block of length 24, and the block after the first is protected.
+fn cover_within_24(limit: Int) -> Cover {
+  set = model.addresses(32, List.filled_by(size, at => 768 * at))
+  set.cover_within_length(PrefixSet.of_ranges(32, [range(256, 511)]), limit, 24)
+}
+
+test "a cover within a length is quick with very few blocks, or nearly all" {
+  (limit, added) = each((20, 268_134_176), (21, 234_579_744), (size - 1, 76_500_512))
+  cover = cover_within_24(limit)
+  expect cover.blocks.size == limit and "{cover.added}" == "{added}"
+  expect cover.blocks.all(block => block.length <= 24)
+}
+
+test "a cover within a length is quick to refuse a limit that's too low" {
+  expect cover_within_24(19) fails :below_least_limit(19, 20)
 }
