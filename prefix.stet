@@ -105,6 +105,17 @@ internal fn Prefix.around(width: Width, range: Range) -> Prefix {
   Prefix { width, first, length: width - bits }
 }
 
+// Moves each end of a range out to the edge of the block of this length that holds it.
+internal fn widen(width: Width, range: Range, length: Width) -> Range fails Problem {
+  proved require range.end() <= 1 << width and length <= width
+  claim succeeds and is_widened(result, range, width - length) and result.end() <= 1 << width
+
+  Range {
+    first: Prefix.containing(width, range.first, length).first,
+    last: Prefix.containing(width, range.last, length).last(),
+  }
+}
+
 // Returns the first address of the block's upper half.
 internal fn Prefix.upper_first(self) -> Address {
   proved require @length < @width
@@ -156,6 +167,11 @@ pub spec fn are_in_order(blocks: [Prefix], width: Int) -> Bool {
   }
 }
 
+// Whether the blocks have this width, and none has a length that's more than `longest`.
+pub spec fn keep_to(blocks: [Prefix], width: Int, longest: Int) -> Bool {
+  every block in blocks { block.width == width and block.length <= longest }
+}
+
 // Whether the blocks hold every address of another.
 pub spec fn fill(blocks: [Prefix], other: Prefix) -> Bool {
   every x in other.start()..other.end() { holds(blocks, x) }
@@ -174,4 +190,12 @@ pub spec fn are_merged(blocks: [Prefix]) -> Bool {
 // of them in each half.
 internal spec fn Prefix.is_around(self, first: Int, last: Int) -> Bool {
   @start() <= first <= last < @end() and (@size() == 1 or first < @middle() <= last)
+}
+
+// Whether `outer` is the fewest whole blocks of 2^bits addresses that hold `inner`.
+internal spec fn is_widened(outer: Range, inner: Range, bits: Int) -> Bool {
+  is_aligned(outer.start(), bits)
+    and is_aligned(outer.end() - (1 << bits), bits)
+    and 0 <= inner.start() - outer.start() < 1 << bits
+    and 0 <= outer.end() - inner.end() < 1 << bits
 }

@@ -5,7 +5,7 @@ pub module
 must only panic explicitly
 must terminate
 
-part proofs/prefixset
+part proofs/lengths, proofs/prefixset
 
 import big { Nat }
 import u128
@@ -405,23 +405,62 @@ pub fn PrefixSet.cover_within_budget(self, protected: PrefixSet, budget: Nat) ->
 // The time grows no faster than `protected_cover`'s.
 pub fn PrefixSet.cover_within_length(self, protected: PrefixSet, limit: Int, longest: Int) -> Cover
     fails Problem {
+  claim succeeds
+    == (0 <= longest <= @width
+      and @can_protect(protected)
+      and not @forces_in_any(longest, protected)
+      and any parts: List<Prefix> {
+        parts.size <= limit and @is_safely_covered_by(protected, parts)
+      })
+
+  claim if not 0 <= longest <= @width {
+    fails :bad_length(longest, width) and width == @width
+  } else if @width != protected.width {
+    fails :mixed_widths(expected, protected.width) and expected == @width
+  } else if not @can_protect(protected) {
+    fails :protected_member(member) and @is_lowest_shared(protected, member.value())
+  } else if @forces_in_any(longest, protected) {
+    fails :protected_neighbor(neighbor, length)
+      and length == longest
+      and @is_lowest_forced_in(longest, protected, neighbor.value())
+  } else if fails {
+    fails :below_least_limit(limit, least) and @is_least_limit(protected, least)
+  }
+
+  claim if succeeds {
+    result.blocks.size <= limit
+      and prefix.keep_to(result.blocks, @width, longest)
+      and @has_cover(protected, result)
+  }
+
+  claim if succeeds {
+    @has_no_better_cover_within(protected, limit, longest, result)
+  }
+
   if longest < 0 or longest > @width { fail :bad_length(longest, @width) }
   @check_can_protect(protected)
   forced = @widened(longest)
-  if forced.intersection(protected).ranges.first() is some(lowest) {
-    fail :protected_neighbor(lowest.first, longest)
-  }
+  both = forced.intersection(protected)
+  prove both.ranges.size == 0 or both.holds(both.ranges[0].start())
+  if both.ranges.first() is some(lowest) { fail :protected_neighbor(lowest.first, longest) }
+  proof widening_keeps_the_least_limit(self, forced, protected, longest)
 
   // The tightest cover of whole blocks of that length never splits one, so it keeps to the length.
-  @with_added(forced.protected_cover(protected, limit).blocks)
+  tightest = forced.protected_cover(protected, limit)
+  proof tightest_keeps_to_the_length(self, forced, protected, limit, longest, tightest)
+  proof widening_keeps_the_ranking(self, forced, longest)
+  @with_added(tightest.blocks)
 }
 
 // Takes in the whole block of a length around each of the set's addresses.
 fn PrefixSet.widened(self, length: Width) -> PrefixSet fails Problem {
-  PrefixSet.of_ranges(@width, @ranges.map(range => Range {
-    first: Prefix.containing(@width, range.first, length).first,
-    last: Prefix.containing(@width, range.last, length).last(),
-  }))
+  proved require length <= @width
+  claim succeeds and @widens_to(result, length)
+
+  prove every range in @ranges { @holds(range.last.value()) }
+  parts = @ranges.map(range => prefix.widen(@width, range, length))
+  proof widened_ranges_hold_what_is_forced_in(self, length, parts)
+  PrefixSet.of_ranges(@width, parts)
 }
 
 // Claims treat an address as a whole number. This says whether the set has such a number.
@@ -491,6 +530,63 @@ pub spec fn PrefixSet.has_no_better_cover(
         or (found.added.value() == @count_added_by(rival) and found.blocks.size <= rival.size)
     }
   }
+}
+
+// The same, among the rivals that keep to a longest length.
+pub spec fn PrefixSet.has_no_better_cover_within(
+  self,
+  protected: PrefixSet,
+  limit: Int,
+  longest: Int,
+  found: Cover,
+) -> Bool {
+  every rival: List<Prefix> {
+    if rival.size <= limit
+        and prefix.keep_to(rival, @width, longest)
+        and @is_safely_covered_by(protected, rival) {
+      found.added.value() < @count_added_by(rival)
+        or (found.added.value() == @count_added_by(rival) and found.blocks.size <= rival.size)
+    }
+  }
+}
+
+// Whether a block has some address of the set.
+pub spec fn PrefixSet.meets(self, block: Prefix) -> Bool {
+  any x in block.start()..block.end() { @holds(x) }
+}
+
+// Whether an address shares a block of this length with one of the set's.
+pub spec fn PrefixSet.forces_in(self, length: Int, x: Int) -> Bool {
+  any block: Prefix {
+    block.width == @width and block.length == length and block.holds(x) and @meets(block)
+  }
+}
+
+// Whether a length forces in some address of another set.
+pub spec fn PrefixSet.forces_in_any(self, length: Int, other: PrefixSet) -> Bool {
+  any x in 0..1 << 128 { other.holds(x) and @forces_in(length, x) }
+}
+
+// Whether an address is the lowest of those.
+pub spec fn PrefixSet.is_lowest_forced_in(
+  self,
+  length: Int,
+  other: PrefixSet,
+  lowest: Int,
+) -> Bool {
+  other.holds(lowest)
+    and @forces_in(length, lowest)
+    and every x in 0..lowest { not (other.holds(x) and @forces_in(length, x)) }
+}
+
+// Whether another set has just the addresses that a length forces in, which include the set's own.
+spec fn PrefixSet.widens_to(self, forced: PrefixSet, length: Int) -> Bool {
+  0 <= length <= @width
+    and forced.width == @width
+    and every x in 0..1 << 128 { forced.holds(x) == @forces_in(length, x) }
+    and every x in 0..1 << 128 {
+      if @holds(x) { forced.holds(x) }
+    }
 }
 
 // The number of addresses that are in some blocks and not in the set.
@@ -625,4 +721,70 @@ pub proof fn no_block_has_a_protected_address(
   require protected.has(member) returns true, block.has(member) returns true
   claim if set.protected_cover(protected, limit) returns found { not found.blocks.has(block) }
   claim if set.cover_within_budget(protected, budget) returns found { not found.blocks.has(block) }
+}
+
+// A longest length of the whole width changes neither a protected cover nor its refusal.
+pub proof fn whole_width_changes_nothing(set: PrefixSet, protected: PrefixSet, limit: Int) {
+  claim if set.protected_cover(protected, limit) returns found {
+    set.cover_within_length(protected, limit, set.width) returns found
+  }
+
+  claim if set.protected_cover(protected, limit) fails refusal {
+    set.cover_within_length(protected, limit, set.width) fails refusal
+  }
+
+  if set.widened(set.width) returns forced {
+    prove every x in 0..1 << 128 { forced.holds(x) == set.holds(x) }
+    ranges.canonical_is_unique(forced.ranges, set.ranges)
+    prove identical(forced, set)
+  }
+}
+
+// The harm that a longest length is there to prevent: a router drops the longer blocks, and so lets
+// an entry through. Nor does keeping to the length ever block a partner.
+pub proof fn the_router_blocks_each_entry_and_no_partner(
+  set: PrefixSet,
+  protected: PrefixSet,
+  limit: Int,
+  longest: Int,
+  member: Address,
+) {
+  claim if set.cover_within_length(protected, limit, longest) returns found
+      and set.has(member) returns true {
+    any block in found.blocks { block.length <= longest and block.holds(member.value()) }
+  }
+
+  claim if set.cover_within_length(protected, limit, longest) returns found
+      and protected.has(member) returns true {
+    every block in found.blocks { not block.holds(member.value()) }
+  }
+}
+
+// A length is refused for a protected address only if no cover could keep to it, at any limit.
+pub proof fn no_cover_spares_a_neighbor(
+  set: PrefixSet,
+  protected: PrefixSet,
+  longest: Int,
+  rival: [Prefix],
+) {
+  require set.forces_in_any(longest, protected), prefix.keep_to(rival, set.width, longest)
+  claim not set.is_safely_covered_by(protected, rival)
+
+  cover_holds_what_is_forced_in(set, longest, rival)
+}
+
+// How the two sets were built doesn't decide which cover they get for a longest length either.
+pub proof fn equal_inputs_same_cover_within_length(
+  a: PrefixSet,
+  b: PrefixSet,
+  a_protected: PrefixSet,
+  b_protected: PrefixSet,
+  limit: Int,
+  longest: Int,
+) {
+  require a == b, a_protected == b_protected
+  claim if a.cover_within_length(a_protected, limit, longest) returns first
+      and b.cover_within_length(b_protected, limit, longest) returns second {
+    first == second
+  }
 }

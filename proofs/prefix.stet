@@ -52,3 +52,24 @@ pub proof fn overlapping_blocks_nest(a: Prefix, b: Prefix) {
     address.blocks_nest(b.start(), b.free_bits(), a.start(), a.free_bits())
   }
 }
+
+pub proof fn the_larger_encloses(large: Prefix, small: Prefix) {
+  require small.free_bits() <= large.free_bits()
+  claim large.end() <= small.start() or small.end() <= large.start() or large.encloses(small)
+
+  address.blocks_nest(small.start(), small.free_bits(), large.start(), large.free_bits())
+}
+
+// A widened range has all of each block of that size that the range meets, and none of any other.
+internal proof fn widening_takes_whole_blocks(outer: Range, inner: Range, block: Prefix) {
+  require is_widened(outer, inner, block.free_bits())
+  claim if block.start() < inner.end() and inner.start() < block.end() {
+    outer.start() <= block.start() and block.end() <= outer.end()
+  } else {
+    block.end() <= outer.start() or outer.end() <= block.start()
+  }
+
+  bits = block.free_bits()
+  address.blocks_nest(block.start(), bits, outer.start(), bits)
+  address.blocks_nest(block.start(), bits, outer.end() - block.size(), bits)
+}
