@@ -733,11 +733,7 @@ pub proof fn whole_width_changes_nothing(set: PrefixSet, protected: PrefixSet, l
     set.cover_within_length(protected, limit, set.width) fails refusal
   }
 
-  if set.widened(set.width) returns forced {
-    prove every x in 0..1 << 128 { forced.holds(x) == set.holds(x) }
-    ranges.canonical_is_unique(forced.ranges, set.ranges)
-    prove identical(forced, set)
-  }
+  if set.widened(set.width) returns forced { ranges.canonical_is_unique(forced.ranges, set.ranges) }
 }
 
 // The harm that a longest length is there to prevent: a router drops the longer blocks, and so lets

@@ -1,5 +1,4 @@
-// Why the tightest cover of a widened set is the tightest cover of the set that keeps to the
-// length.
+// Why widening a set gives its tightest cover within a length.
 //
 // Every cover that keeps to the length holds the widened set, and the widened set's tightest cover
 // keeps to the length.
@@ -41,6 +40,7 @@ proof fn block_is_taken_if_it_is_met(set: PrefixSet, parts: [Range], block: Pref
   prove every at, range in set.ranges {
     parts[at].holds(x) == (block.start() < range.end() and range.start() < block.end())
   } by {
+    // A widened range never ends inside the block, so `x` stands for all of it.
     prefix.widening_takes_whole_blocks(parts[at], range, block)
   }
 
@@ -93,7 +93,6 @@ proof fn widening_keeps_the_ranking(set: PrefixSet, forced: PrefixSet, longest: 
     }
   } by {
     added_is_the_difference(set, parts)
-    added_is_the_difference(forced, parts)
   }
 }
 
@@ -181,8 +180,6 @@ proof fn widening_keeps_the_least_limit(
   }
 }
 
-// Whether some blocks hold no protected address, and enclose the block of a length around each of
-// the set's addresses that's in `parts`.
 spec fn PrefixSet.grows_to(
   self,
   protected: PrefixSet,
@@ -194,6 +191,8 @@ spec fn PrefixSet.grows_to(
     and every at in 0..parts.size { @block_grows_to(protected, length, parts[at], grown[at]) }
 }
 
+// Whether a block encloses `part`, has no protected address, and keeps to the length if `part` has
+// some of the set.
 spec fn PrefixSet.block_grows_to(
   self,
   protected: PrefixSet,
@@ -228,8 +227,6 @@ proof fn block_can_grow(
     } by {
       prefix.the_larger_encloses(block, part)
     }
-  } else {
-    prove set.block_grows_to(protected, longest, part, part)
   }
 }
 
@@ -245,9 +242,7 @@ proof fn blocks_can_grow(
   claim any grown: List<Prefix> { set.grows_to(protected, longest, parts, grown) }
 
   last = parts.size - 1
-  if last < 0 {
-    prove set.grows_to(protected, longest, parts, parts)
-  } else {
+  if last >= 0 {
     blocks_can_grow(set, forced, protected, longest, parts[..last])
     block_can_grow(set, forced, protected, longest, parts[last])
     prove every before: List<Prefix> {

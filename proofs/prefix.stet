@@ -68,8 +68,4 @@ internal proof fn widening_takes_whole_blocks(outer: Range, inner: Range, block:
   } else {
     block.end() <= outer.start() or outer.end() <= block.start()
   }
-
-  bits = block.free_bits()
-  address.blocks_nest(block.start(), bits, outer.start(), bits)
-  address.blocks_nest(block.start(), bits, outer.end() - block.size(), bits)
 }
