@@ -3,7 +3,7 @@
 Sets of fixed-width addresses, such as IP addresses, map tiles or shard keys. Build a set from
 prefixes or ranges, combine and count sets, and list one as the fewest aligned blocks. Where there's
 only room for a few blocks, as in a firewall, find the cover that admits the fewest extra addresses.
-You can say which addresses a cover must never add, and how many it may.
+You can say which addresses a cover must never add, how many it may, and how long its prefixes can be.
 
 ## Using it
 
@@ -33,12 +33,20 @@ fn main() {
   // The fewest blocks that add at most 10 addresses, with nothing protected.
   shortest = set.cover_within_budget(PrefixSet.empty(8), Nat.from_u64(10))
   Console.print("{shortest.blocks} adds {shortest.added}")  // [0x10/4, 0x20/5] adds 2
+
+  // At most 3 blocks, for a router that drops any prefix longer than /4.
+  coarse = set.cover_within_length(PrefixSet.empty(8), limit: 3, longest: 4)
+  Console.print("{coarse.blocks} adds {coarse.added}")  // [0x10/4, 0x20/4] adds 10
 }
 ```
 
 **A cover near the least limit can add a great many addresses,** since it may take in nearly all that
 you didn't protect. The 300,000 multiples of 3 from 0 up, with 1 protected, have a least limit of 20,
 and that cover adds 748,571. So look at `added`, or give a budget.
+
+**A longest length can clash with a protected address.** If one of the set's addresses shares a /24
+with a protected one, no cover can keep to /24, so the call is refused with `:protected_neighbor`.
+Subtract that /24 from whichever of the two sets should give way.
 
 A width is from 0 to 128 bits. An address is a `U128` that's less than 2^`width`. A larger one isn't
 cut down to fit: it's refused, whether you build with it or look it up with `has`. `u128.wrap`
@@ -63,21 +71,25 @@ which fits an IPv4 blocklist into a small firewall without blocking its partners
 | `protected_cover(protected, limit)` | The same, among the covers that hold no address of the set `protected`, which may be empty. |
 | `least_limit(protected)` | The fewest blocks that such a cover can have. It's 0 for an empty set. |
 | `cover_within_budget(protected, budget)` | The protected cover with the fewest blocks that adds at most `budget` addresses. That's a `Nat` of any size, and 0 gives the set's own blocks. |
+| `cover_within_length(protected, limit, longest)` | The same as `protected_cover`, among the covers that have no block whose length is more than `longest`. `added` includes all that the length forced in. The least limit is the same. |
 
 A call that's refused fails with a `Problem`:
 
 | Problem | When |
 |-|-|
 | `:too_wide` | A prefix or a range has an address that doesn't fit the width, or `has` is asked about one. |
-| `:bad_length` | A prefix's length is negative, or more than its width. |
+| `:bad_length` | A prefix's length, or a cover's longest length, is negative or more than the width. |
 | `:misaligned` | `Prefix.new` is given bits after the prefix, as in 10.1.2.3/8. |
 | `:backwards` | `Range.new` is given a `first` that's after `last`. |
 | `:mixed_widths` | Sets or prefixes of different widths are combined, or the protected set has another width. |
 | `:limit_too_low` | `cover`'s limit is negative, or is 0 and the set isn't empty. |
 | `:protected_member` | An address is both in the set and protected. It gives the lowest. |
-| `:below_least_limit` | `protected_cover`'s limit is below the least limit. It gives both. |
+| `:protected_neighbor` | A protected address shares a block of the longest length with one of the set's. It gives the lowest, and the length. |
+| `:below_least_limit` | The limit of `protected_cover` or `cover_within_length` is below the least limit. It gives both. |
 
 The calls that take a protected set check its width first, then its addresses, and last any limit.
+`cover_within_length` checks its length before all of those, and protected neighbors just before the
+limit.
 
 A width outside 0 to 128 panics, so check one that comes from input with `Width.of(n)`.
 
@@ -120,6 +132,16 @@ Here each budget is what the cover at that limit adds, and the memory is for all
 | 9,000 long ranges in 128 bits | 1,000,000 | Its complement | 1,000,000 | 60 ms | 0.1 s | 0.6 s | 370 MB |
 | 100,000 long ranges in 128 bits | 11,000,000 | 1 prefix | 30 | 0.7 s | 7 s | 18 s | 6.8 GB |
 
+`cover_within_length` widens the set to whole blocks of that length, and covers that. Widening costs
+about as much as building the set, and never gives it more blocks.
+
+| The set | Blocks | Protected | Limit | Longest | `protected_cover` | `cover_within_length` |
+|-|-:|-|-:|-:|-:|-:|
+| Scattered prefixes in 32 bits | 20,000 | 200 prefixes | 2,000 | 24 | 0.06 s, 13 MB | 0.06 s, 13 MB |
+| Scattered prefixes in 32 bits | 1,000,000 | 20 prefixes | 1,000 | 24 | 2.0 s, 580 MB | 2.2 s, 590 MB |
+| Scattered prefixes in 32 bits | 1,000,000 | 20 prefixes | 1,000,000 | 32 | 0.1 s, 140 MB | 0.25 s, 180 MB |
+| 9,000 long ranges in 128 bits | 1,000,000 | 20 prefixes | 1,000 | 48 | 2.0 s, 1.1 GB | 0.7 s, 190 MB |
+
 ## What's proved
 
 These hold for every width and every set.
@@ -140,9 +162,9 @@ These hold for every width and every set.
   more blocks only if they add fewer addresses.
 - A cover's blocks are the fewest that hold its own addresses, and a set that's built from them lists
   the same blocks.
-- A protected cover, and a cover within a budget, contain every original address and no protected one.
-  Their blocks ascend, never overlap and load back as the same blocks, `added` is exact, and equal
-  inputs get the same cover.
+- A protected cover, and a cover within a budget or a length, contain every original address and no
+  protected one. Their blocks ascend, never overlap and load back as the same blocks, `added` is
+  exact, and equal inputs get the same cover.
 - A protected cover keeps to its limit. Of the lists of blocks within the limit that contain the set
   and no protected address, none adds fewer, and none that adds as few is shorter. With nothing
   protected, it's the very cover that `cover` gives.
@@ -150,6 +172,12 @@ These hold for every width and every set.
   does. `protected_cover` refuses a limit just if no such list fits it, and names that least limit.
 - A cover within a budget adds no more than the budget, and no shorter list that contains the set and
   no protected address does. It's the very cover that `protected_cover` gives for that many blocks.
+- A cover within a length keeps to its limit, and has no block whose length is more than `longest`.
+  Of the lists of such blocks within the limit that contain the set and no protected address, none
+  adds fewer, and none that adds as few is shorter. With the whole width as its length, it gives the
+  very cover or refusal that `protected_cover` does.
+- `cover_within_length` is refused for a protected neighbor only if no list of such blocks contains
+  the set and no protected address. Otherwise it needs the same least limit as `protected_cover`.
 - A call fails just in the cases that the table of problems lists. It names the right `Problem`, with
   the values that were refused.
 - Every call ends, and no arithmetic overflows.
@@ -170,7 +198,8 @@ The proofs are about calls that return or are refused, and they take the claims 
 - That the example above prints what it says, which test/readme.sh checks in a new project.
 - That building, `has`, the algebra, `blocks`, and a cover whose limit is near 1 or near n don't take
   quadratic time, which tests/growth.tests checks on 300,000 blocks. It checks the same of
-  `least_limit`, of a protected cover, and of a budget that gives very few blocks or nearly n.
+  `least_limit`, of a protected cover with or without a longest length, and of a budget that gives
+  very few blocks or nearly n.
 
 The tests in tests/ also compare the package with plain models, and test/large.stet checks its answers
 on a million prefixes. That script prints its times, but no test fails if the package only gets a few

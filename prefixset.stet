@@ -674,7 +674,7 @@ pub proof fn nothing_protected_same_cover(set: PrefixSet, protected: PrefixSet, 
   ranges.canonical_is_unique(protected.ranges, [])
 }
 
-// A protected cover, or one within a budget, also lists the same blocks when it's loaded back.
+// Each cover that takes a protected set also lists the same blocks when it's loaded back.
 pub proof fn safe_cover_loads_back(set: PrefixSet, protected: PrefixSet, found: Cover) {
   require set.has_cover(protected, found)
   claim if PrefixSet.of_prefixes(set.width, found.blocks) returns loaded
