@@ -146,40 +146,47 @@ about as much as building the set, and never gives it more blocks.
 
 These hold for every width and every set.
 
-- A prefix holds just the addresses that share its leading bits.
-- A set holds just the addresses that it was built from. Each operation of the algebra gives just the
-  right addresses, and `has`, `is_empty`, `is_subset_of` and `overlaps` answer truly.
+**Prefixes and sets**
+- A prefix holds exactly the addresses that share its leading bits.
+- A set holds exactly the addresses that it was built from. Joining, intersecting, subtracting and
+  complementing sets, and `symmetric_difference`, neither lose an address nor invent one.
+- `count`, `has`, `is_empty`, `is_subset_of` and `overlaps` give the right answer.
 - For any address, either a set and its complement both refuse it as too wide, or exactly one of them
   has it.
-- `count` is exact.
-- `blocks` holds just the set's addresses, in ascending order and with no overlap. No list of blocks
-  that holds just those addresses is shorter, and no list of ranges is shorter than `ranges`.
-- Two sets are equal just if they have the same width and addresses, and so are two prefixes. Equal
-  sets list the same blocks, and get the same cover for a limit.
-- `cover` keeps to its limit and contains every original address, and its blocks ascend and never
-  overlap. `added` is exactly the number of other addresses in it. No list of blocks within the limit
-  that contains the set adds fewer, and none that adds as few is shorter. So raising the limit gives
-  more blocks only if they add fewer addresses.
-- A cover's blocks are the fewest that hold its own addresses, and a set that's built from them lists
-  the same blocks.
-- A protected cover, and a cover within a budget or a length, contain every original address and no
-  protected one. Their blocks ascend, never overlap and load back as the same blocks, `added` is
-  exact, and equal inputs get the same cover.
-- A protected cover keeps to its limit. Of the lists of blocks within the limit that contain the set
-  and no protected address, none adds fewer, and none that adds as few is shorter. With nothing
-  protected, it's the very cover that `cover` gives.
-- Some list of `least_limit` blocks contains the set and no protected address, and no shorter list
-  does. `protected_cover` refuses a limit just if no such list fits it, and names that least limit.
-- A cover within a budget adds no more than the budget, and no shorter list that contains the set and
-  no protected address does. It's the very cover that `protected_cover` gives for that many blocks.
-- A cover within a length keeps to its limit, and has no block whose length is more than `longest`.
-  Of the lists of such blocks within the limit that contain the set and no protected address, none
-  adds fewer, and none that adds as few is shorter. With the whole width as its length, it gives the
-  very cover or refusal that `protected_cover` does.
-- `cover_within_length` is refused for a protected neighbor only if no list of such blocks contains
-  the set and no protected address. Otherwise it needs the same least limit as `protected_cover`.
-- A call fails just in the cases that the table of problems lists. It names the right `Problem`, with
-  the values that were refused.
+- `blocks` and `ranges` each hold exactly the set's addresses, in ascending order and with no overlap.
+  No fewer blocks, or ranges, could hold exactly those addresses.
+- Two sets are equal if they have the same width and addresses, and not otherwise. The same goes for
+  two prefixes. Equal sets list the same blocks.
+
+**Every cover,** whichever of the four calls made it
+- It contains every address of your set, and none that you protected.
+- `added` is exactly how many of its addresses aren't in your set.
+- Its blocks ascend and never overlap, and no fewer blocks could hold exactly its addresses. If you
+  build a set from them, that set lists the same blocks.
+- Equal inputs get the same cover.
+
+**The best cover.** Here "no other cover" means no list of blocks that contains your set and nothing
+that you protected.
+- `cover`, `protected_cover` and `cover_within_length` keep to your limit. No other cover within the
+  limit adds fewer addresses, or adds as few with fewer blocks. So raising the limit gives more blocks
+  only if they add fewer addresses.
+- `cover_within_length` has no block whose length is more than `longest`, and is the best only among
+  the covers that keep to that too.
+- `cover_within_budget` keeps to your budget, and no other cover within it has fewer blocks.
+- `least_limit` blocks are enough for a cover, and fewer never are.
+
+**How the calls agree**
+- With nothing protected, `protected_cover` gives the same cover as `cover`.
+- `cover_within_budget` gives the same cover as `protected_cover` does for that many blocks.
+- If `longest` is the whole width, `cover_within_length` gives the same cover or refusal as
+  `protected_cover`.
+
+**Refusals and safety**
+- A call is refused in the cases that the table of problems lists, and in no others. It names the
+  right `Problem`, with the values that were refused.
+- A limit is refused only if no cover fits it, and `:below_least_limit` names the lowest that works.
+- A length is refused with `:protected_neighbor` only if no cover could keep to it, at any limit. A
+  length that isn't refused never changes the least limit.
 - Every call ends, and no arithmetic overflows.
 
 The proofs are about calls that return or are refused, and they take the claims of Stet's `u128` and
