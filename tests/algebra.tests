@@ -1,6 +1,6 @@
 import prefixset { PrefixSet, Range, Width }
 import u128 { U128, wrap }
-import ./model { Run, from_members, members, model_of, small_width }
+import ./model { Run, from_members, members, model_of, range, small_width }
 
 fn expect_model_answers(width: Width, a: [Bool], b: [Bool]) {
   (x, y) = (from_members(width, a), from_members(width, b))
@@ -51,6 +51,20 @@ test "the algebra is right at the edges of 128-bit ranges" (
       }
     }
   }
+}
+
+test "a range is a subset only if all of it is in the set, and not just its ends" {
+  set = PrefixSet.of_ranges(8, [range(16, 31), range(33, 38)])
+  (parts, is_subset, overlaps) = each(
+    (PrefixSet.of_ranges(8, [range(33, 38)]), true, true),
+    (PrefixSet.of_ranges(8, [range(31, 33)]), false, true),
+    (PrefixSet.of_ranges(8, [range(32, 32)]), false, false),
+    (PrefixSet.empty(8), true, false),
+  )
+  expect parts.is_subset_of(set) == is_subset
+  expect parts.overlaps(set) == overlaps and set.overlaps(parts) == overlaps
+  expect set.is_subset_of(PrefixSet.empty(9)) fails :mixed_widths(8, 9)
+  expect set.overlaps(PrefixSet.empty(9)) fails :mixed_widths(8, 9)
 }
 
 test "the empty set and the full one are each other's complement" {

@@ -30,6 +30,16 @@ test "large sets are quick to combine and list" {
   expect a.blocks().size == size
 }
 
+test "networks are quick to check against a large set, one at a time" {
+  set = spaced(0)
+  for at in 0..20_000 {
+    // Each has a multiple of 3, and some other address.
+    network = PrefixSet.of_prefixes(32, [Prefix.new(32, wrap(44 * at), 30)])
+    expect network.overlaps(set) and set.overlaps(network)
+    expect not network.is_subset_of(set) and not set.is_subset_of(network)
+  }
+}
+
 test "a large set is quick to cover with very few blocks" {
   // The last address is 899,997, which is just under 2^19 + 2^18 + 2^17.
   expect "{spaced(0).cover(3).blocks}" == "[0x00000000/13, 0x00080000/14, 0x000c0000/15]"
