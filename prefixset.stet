@@ -8,6 +8,7 @@ must terminate
 part proofs/lengths, proofs/prefixset
 
 import big { Nat }
+import cost
 import u128
 import ./address { highest }
 import ./blocks
@@ -202,7 +203,8 @@ pub fn PrefixSet.symmetric_difference(self, other: PrefixSet) -> PrefixSet fails
   @union(other).difference(@intersection(other))
 }
 
-// Says whether every address of this set is in the other.
+// Says whether every address of this set is in the other. It costs about a lookup for each range of
+// the set that has fewer.
 pub fn PrefixSet.is_subset_of(self, other: PrefixSet) -> Bool fails Problem {
   claim succeeds == (@width == other.width)
   claim if fails {
@@ -215,10 +217,13 @@ pub fn PrefixSet.is_subset_of(self, other: PrefixSet) -> Bool fails Problem {
     }
   }
 
+  claim cost.steps() <= ranges.steps_to_compare(@ranges, other.ranges)
+
   @difference(other).is_empty()
 }
 
-// Says whether some address is in both sets.
+// Says whether some address is in both sets. It costs about a lookup for each range of the set that
+// has fewer.
 pub fn PrefixSet.overlaps(self, other: PrefixSet) -> Bool fails Problem {
   claim succeeds == (@width == other.width)
   claim if fails {
@@ -228,6 +233,8 @@ pub fn PrefixSet.overlaps(self, other: PrefixSet) -> Bool fails Problem {
   claim if succeeds {
     result == any x in 0..1 << 128 { @holds(x) and other.holds(x) }
   }
+
+  claim cost.steps() <= ranges.steps_to_compare(@ranges, other.ranges)
 
   not @intersection(other).is_empty()
 }

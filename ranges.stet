@@ -165,6 +165,10 @@ pub spec fn is_canonical(ranges: [Range]) -> Bool {
   }
 }
 
+// A few binary searches for each range of the shorter list, however long the other is. No list is
+// long enough for one to take 64 steps.
+pub spec fn steps_to_compare(a: [Range], b: [Range]) -> Int { 5 * 64 * (min(a.size, b.size) + 1) }
+
 spec fn can_append(out: [Range], range: Range) -> Bool {
   out.size == 0 or out[out.size - 1].start() <= range.start()
 }
