@@ -27,6 +27,8 @@
     the limit that I'm told I need is the lowest that works.
 13. A cover never has a block whose length is more than the longest that I gave.
 14. A longest length of the whole width changes nothing.
+15. Asking whether a small set overlaps a large one, or either is a subset of the other, costs about
+    as much as looking up the small one's ranges.
 
 ## Other rules
 - If several covers tie on both added addresses and blocks, any of them will do, but equal inputs

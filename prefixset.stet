@@ -219,7 +219,8 @@ pub fn PrefixSet.is_subset_of(self, other: PrefixSet) -> Bool fails Problem {
 
   claim cost.steps() <= ranges.steps_to_compare(@ranges, other.ranges)
 
-  @difference(other).is_empty()
+  check_same_width(@width, other.width)
+  ranges.is_subset(@ranges, other.ranges)
 }
 
 // Says whether some address is in both sets. It costs about a lookup for each range of the set that
@@ -236,7 +237,8 @@ pub fn PrefixSet.overlaps(self, other: PrefixSet) -> Bool fails Problem {
 
   claim cost.steps() <= ranges.steps_to_compare(@ranges, other.ranges)
 
-  not @intersection(other).is_empty()
+  check_same_width(@width, other.width)
+  ranges.lowest_shared(@ranges, other.ranges) is not none
 }
 
 // Some blocks that hold all of a set, in ascending order and never overlapping. A set that's built
@@ -325,9 +327,10 @@ fn PrefixSet.check_can_protect(self, protected: PrefixSet) fails Problem {
     fails :protected_member(member) and @is_lowest_shared(protected, member.value())
   }
 
-  both = @intersection(protected)
-  prove both.ranges.size == 0 or both.holds(both.ranges[0].start())
-  if both.ranges.first() is some(lowest) { fail :protected_member(lowest.first) }
+  check_same_width(@width, protected.width)
+  if ranges.lowest_shared(@ranges, protected.ranges) is some(member) {
+    fail :protected_member(member)
+  }
 }
 
 // Covers the set as `cover` does, but with blocks that hold no protected address. It fails as
@@ -447,9 +450,10 @@ pub fn PrefixSet.cover_within_length(self, protected: PrefixSet, limit: Int, lon
   if longest < 0 or longest > @width { fail :bad_length(longest, @width) }
   @check_can_protect(protected)
   forced = @widened(longest)
-  both = forced.intersection(protected)
-  prove both.ranges.size == 0 or both.holds(both.ranges[0].start())
-  if both.ranges.first() is some(lowest) { fail :protected_neighbor(lowest.first, longest) }
+  if ranges.lowest_shared(forced.ranges, protected.ranges) is some(neighbor) {
+    fail :protected_neighbor(neighbor, longest)
+  }
+
   proof widening_keeps_the_least_limit(self, forced, protected, longest)
 
   // The tightest cover of whole blocks of that length never splits one, so it keeps to the length.

@@ -1,6 +1,7 @@
 // Sets of addresses as lists of ranges.
 
 import big { Nat }
+import cost
 import u128
 
 part proofs/ranges
@@ -58,6 +59,100 @@ pub fn has(ranges: [Range], address: Address) -> Bool {
 
   ranges.get(ranges.partition_point(range => range.last < address)) is some(range)
     and range.first <= address
+}
+
+// Returns the lowest address that's in both lists. Each list in turn skips ahead to the other.
+pub fn lowest_shared(a: [Range], b: [Range]) -> Address? {
+  proved require is_canonical(a) and is_canonical(b)
+  claim if result is some(lowest) { holds(a, lowest.value()) and holds(b, lowest.value()) }
+  claim every x in 0..1 << 128 {
+    if holds(a, x) and holds(b, x) { result is some(lowest) and lowest.value() <= x }
+  }
+
+  claim cost.steps() <= steps_to_compare(a, b)
+
+  var i = 0, j = 0
+  while i < a.size and j < b.size {
+    invariant every x in 0..1 << 128 {
+      if holds(a, x) and holds(b, x) { holds(a[i..], x) and holds(b[j..], x) }
+    }
+
+    invariant j == 0 or j == b.size or a[i].first <= b[j].last
+    invariant cost.steps() <= 4 * 65 * min(i + 1, j)
+
+    if a[i].last < b[j].first { i = seek(a, i + 1, b[j].first) }
+    if i == a.size { break }
+    if a[i].first <= b[j].last {
+      return if a[i].first < b[j].first { b[j].first } else { a[i].first }
+    }
+
+    j = seek(b, j + 1, a[i].first)
+  }
+
+  none
+}
+
+// Says whether `outer` holds every address of `inner`.
+pub fn is_subset(inner: [Range], outer: [Range]) -> Bool {
+  proved require is_canonical(inner) and is_canonical(outer)
+  claim result == every x in 0..1 << 128 {
+    if holds(inner, x) { holds(outer, x) }
+  }
+
+  claim cost.steps() <= steps_to_compare(inner, outer)
+
+  var i = 0, j = 0
+  while i < inner.size {
+    invariant every x in 0..1 << 128 {
+      if holds(inner[..i], x) { holds(outer, x) }
+    }
+
+    invariant j == 0 or i == inner.size or outer[j - 1].last < inner[i].last
+    invariant cost.steps() <= 4 * 65 * min(i, j)
+
+    range = inner[i]
+    j = seek(outer, j, range.last)
+    if j == outer.size or range.first < outer[j].first {
+      // It has an address of the gap before that outer range.
+      spec missing = if j == outer.size {
+        range.end() - 1
+      } else {
+        min(range.end(), outer[j].start()) - 1
+      }
+
+      prove holds(inner, missing) and not holds(outer, missing)
+      return false
+    }
+
+    // Any others that end no later than this outer range are inside it too.
+    i = seek(inner, i + 1, outer[j].last)
+    if i < inner.size and inner[i].last == outer[j].last { i += 1 }
+    j += 1
+  }
+
+  true
+}
+
+// Returns the position of the first range, from `from` on, that doesn't end before an address. It
+// takes longer and longer strides before it searches, since between two large sets the answer is
+// usually near.
+inline fn seek(ranges: [Range], from: Size, address: Address) -> Size {
+  proved require is_canonical(ranges) and from <= ranges.size
+  claim from <= result <= ranges.size
+  claim every at in from..ranges.size { (ranges[at].last < address) == (at < result) }
+  claim cost.steps() <= 2 * 64
+
+  if from == ranges.size or address <= ranges[from].last { return from }
+  var start = from + 1, stride = 2
+  while stride <= ranges.size - start and ranges[start + stride - 1].last < address {
+    invariant 0 <= cost.steps() <= 57 and 1 << cost.steps() <= stride
+
+    start += stride
+    stride *= 2
+  }
+
+  end = min(start + stride - 1, ranges.size)
+  start + ranges[start..end].partition_point(range => range.last < address)
 }
 
 pub fn union(a: [Range], b: [Range]) -> List<Range> {
