@@ -1,7 +1,8 @@
 // Runs calls whose time the package promises, at their real size, and fails if one is late.
 
-import prefixset { Prefix, PrefixSet }
-import u128 { wrap }
+import big { Nat }
+import prefixset { Cover, Prefix, PrefixSet, Problem }
+import u128 { U128, wrap }
 
 fn on_time<T, E>(job: Str, limit: Duration, work: fn() -> T fails E) -> T fails E {
   start = Clock.monotonic()
@@ -16,7 +17,7 @@ fn check_count(
   job: Str,
   networks: [PrefixSet],
   expected: Int,
-  ask: fn(PrefixSet) -> Bool fails prefixset.Problem,
+  ask: fn(PrefixSet) -> Bool fails Problem,
 ) {
   found = on_time(job, 1s, () => networks.count(network => ask(network)))
   if found != expected { panic("wrong: {job} gave {found}") }
@@ -38,4 +39,39 @@ fn check_networks() {
   check_count("networks inside the rest", networks, 18_844, network => network.is_subset_of(rest))
 }
 
-fn main() { check_networks() }
+fn check_cover(job: Str, blocks: Size, added: u64, find: fn() -> Cover fails Problem) {
+  cover = on_time(job, 10s, () => find())
+  if cover.blocks.size != blocks or cover.added != Nat.from_u64(added) {
+    panic("wrong: {job} gave {cover.blocks.size} blocks, which add {cover.added}")
+  }
+}
+
+fn check_budget(set: PrefixSet, protected: PrefixSet, budget: u64, blocks: Size, added: u64) {
+  job = "a budget of {budget}, with {protected.count()} protected"
+  check_cover(job, blocks, added, () => set.cover_within_budget(protected, Nat.from_u64(budget)))
+}
+
+fn exceptions(count: Size) -> PrefixSet {
+  step = U128 { high: 0x9e37_79b9_7f4a_7c15, low: 0xf39c_c060_5ced_c835 }
+  singles = List.filled_by(count, at => Prefix.new(128, wrap(at + 1).wrapping_mul(step), 128))
+  PrefixSet.of_prefixes(128, singles)
+}
+
+fn check_exceptions() {
+  (set, nothing, twenty) = (exceptions(2_000).complement(), exceptions(0), exceptions(20))
+  if set.blocks().size != 233_803 { panic("wrong: the blocks around the exceptions") }
+  check_budget(set, nothing, budget: 10, blocks: 232_633, added: 10)
+  check_budget(set, nothing, budget: 100, blocks: 222_102, added: 100)
+  check_budget(set, nothing, budget: 1_000, blocks: 116_837, added: 1_000)
+  check_budget(set, nothing, budget: 1_999, blocks: 128, added: 1_999)
+  check_budget(set, nothing, budget: 2_000, blocks: 1, added: 2_000)
+  check_budget(set, twenty, budget: 1_000, blocks: 116_838, added: 1_000)
+  check_budget(set, twenty, budget: 2_000, blocks: 2_472, added: 1_980)
+  check_cover("a limit", 115_902, 1_008, () => set.cover(116_000))
+  check_cover("a protected limit", 115_903, 1_008, () => set.protected_cover(twenty, 116_000))
+}
+
+fn main() {
+  check_networks()
+  check_exceptions()
+}
