@@ -50,8 +50,8 @@ fn shortest_within(
   proof table_is_a_floor(plan, protected, blocks, blocks.size)
   at = try plan.choices.find_where(choice => choice.count_held(plan.hull).compare(room) <= 0)
   if at == 0 and plan.lowest_limit > plan.needed { return none }
-  limit = plan.lowest_limit + at
-  chosen = plan.cover(limit)
+  limit = plan.choices[at].used
+  chosen = plan.cover(plan.choices[at])
   proof only_the_hull_counts(plan.hull, chosen, chosen)
   prove every rival: List<Prefix> {
     if covers_within(rival, blocks, protected, room.value()) { limit <= rival.size }

@@ -3,11 +3,14 @@
 // A set's blocks are the leaves of a binary tree, in which each fork is the smallest block around
 // the leaves below it. A cover either takes a fork whole, or shares its limit between the fork's
 // halves. Making the cheapest merge first can miss the best cover, since a costly merge may save
-// many blocks at once. So each fork has a table of the best choice for each limit, which is built
-// from the tables of its halves. A fork that has a protected address can't be taken whole, so its
-// table starts at the number of blocks that its halves need.
+// many blocks at once. So each fork has a table of its best choices, which is built from the tables
+// of its halves. A fork that has a protected address can't be taken whole, so its table starts at
+// the number of blocks that its halves need.
+//
+// A table only has the choices that spare more than any with fewer blocks. Sparing one more address
+// can take over a hundred more blocks, so there may be far fewer of those than there are limits.
 
-part budget, proofs/cover
+part budget, splits, proofs/cover
 
 import big { Nat }
 import u128 { U128 }
@@ -19,24 +22,25 @@ import ./protection { are_clear, blocks_needed, is_clear }
 import ./ranges { Range, is_canonical }
 
 // How to cover `block_count` neighboring blocks, which `hull` is the smallest block around.
-// It takes `needed` blocks to leave out the protected addresses. `choices` has an entry for each
-// limit from `lowest_limit` up.
+// It takes `needed` blocks to leave out the protected addresses. For each limit from `lowest_limit`
+// to `highest_limit`, the best choice is the last of `choices` that keeps to it.
 type Plan {
   hull: Prefix,
   block_count: ProofOnly<Size>,
   needed: Size,
   lowest_limit: Size,
+  highest_limit: ProofOnly<Size>,
   choices: List<Choice>,
   halves: Box<Halves>?,
 }
-  claim 1 <= @needed <= @lowest_limit < @lowest_limit + @choices.size <= @block_count + 1
+  claim 1 <= @needed <= @lowest_limit <= @highest_limit <= @block_count
+  claim is_table(@choices, @lowest_limit, @highest_limit)
   claim every choice in @choices { choice.spared.value() < @hull.size() }
   claim @needed == 1 or every choice in @choices { choice.spared.value() > 0 }
-  claim every at, choice in @choices { 1 <= choice.used <= @lowest_limit + at }
   claim if @halves is some(halves) {
     @is_built_from(halves)
   } else {
-    @block_count == 1 and @spared(1) == 0
+    @block_count == 1 and @choices[0].spared.value() == 0
   }
 
 type Halves { lower: Plan, upper: Plan }
@@ -78,7 +82,7 @@ pub fn tightest(width: Width, blocks: [Prefix], protected: [Range], limit: Int) 
 
   slack = limit - protection.least_limit(width, blocks, protected)
   plan = Plan.of(width, blocks, protected, Leeway { slack, excess: blocks.size - limit })
-  chosen = plan.cover(limit)
+  chosen = plan.cover(plan.choice(limit))
   prove every rival: List<Prefix> {
     if rival.size <= limit and covers(rival, blocks) and are_clear(rival, protected) {
       is_no_worse(chosen, rival)
@@ -111,6 +115,7 @@ fn Plan.of(width: Width, blocks: [Prefix], protected: [Range], leeway: Leeway) -
       block_count: proof_only(1),
       needed: 1,
       lowest_limit: 1,
+      highest_limit: proof_only(1),
       choices: [whole_hull],
       halves: none,
     }
@@ -174,104 +179,54 @@ fn Plan.join(
   // No part of the set has to save more blocks than the whole does, or has more slack.
   lowest_limit = max(needed, block_count - leeway.excess)
   highest_limit = min(block_count, needed + leeway.slack)
-  var choices = List<Choice>()
-  for limit in lowest_limit..highest_limit + 1 {
-    invariant choices.size == limit - lowest_limit
-
-    choices.push(if limit == 1 { whole_hull } else { halves.best_choice(hull, limit) })
-  }
-
+  choices = halves.table(hull, lowest_limit, highest_limit)
   Plan {
     hull,
     block_count: proof_only(block_count),
     needed,
     lowest_limit,
+    highest_limit: proof_only(highest_limit),
     choices,
     halves: Box.of(halves),
   }
 }
 
-fn Plan.highest_limit(self) -> Int { @lowest_limit + @choices.size - 1 }
+// Counts the choices that keep to a limit.
+fn Plan.count_within(self, limit: Int) -> Size {
+  claim result <= @choices.size
+  claim every at, choice in @choices { (choice.used <= limit) == (at < result) }
 
-fn Plan.choice(self, limit: Size) -> Choice {
-  proved require @has_limit(limit)
-
-  @choices[limit - @lowest_limit]
+  @choices.partition_point(choice => choice.used <= limit)
 }
 
-// Works out one entry of a fork's table.
-fn Halves.best_choice(self, hull: Prefix, limit: Size) -> Choice {
-  proved require @divide(hull) and @can_share(limit)
-  claim @is_best(hull, limit, result)
-
-  lower_limit = @best_split(limit)
-
-  // Any split also spares the addresses that are in neither half's own hull.
-  outside = minus(minus(minus(hull.span(), @lower.hull.span()), @upper.hull.span()), one)
-  spared = plus(@spared_inside(limit, lower_limit), outside)
-  if spared == u128.zero { return whole_hull }
-  Choice { spared, used: @used_inside(limit, lower_limit) }
-}
-
-// Tries every way to share a limit between the halves, and returns the lower half's share in the
-// best one. Nearly all of a large cover's time goes here.
-fn Halves.best_split(self, limit: Size) -> Size {
-  proved require @can_share(limit) and @lower.hull.end() <= @upper.hull.start()
-  claim @is_best_split(limit, result)
-
-  from = max(@lower.lowest_limit, limit - @upper.highest_limit())
-  to = min(@lower.highest_limit(), limit - @upper.lowest_limit)
-  var best = from
-  var most_spared = @spared_inside(limit, from)
-  var fewest_used = @used_inside(limit, from)
-  for lower_limit in from + 1..to + 1 {
-    invariant from <= best <= to and most_spared.value() == @spared(limit, best)
-    invariant fewest_used == @used(limit, best)
-    invariant every tried in from..lower_limit { not @beats(limit, tried, best) }
-
-    spared = @spared_inside(limit, lower_limit)
-    if spared < most_spared { continue }
-    used = @used_inside(limit, lower_limit)
-    if spared > most_spared or used < fewest_used {
-      (best, most_spared, fewest_used) = (lower_limit, spared, used)
-    }
+// Returns the table's best choice for a limit.
+fn Plan.choice(self, limit: Int) -> Choice {
+  proved require @choices[0].used <= limit
+  claim @choices.has(result) and result.used <= limit
+  claim every other in @choices {
+    if other.used <= limit { other == result or other.spared < result.spared }
   }
 
-  best
+  @choices[@count_within(limit) - 1]
 }
 
-// Counts the addresses that a split spares inside the halves' own hulls.
-inline fn Halves.spared_inside(self, limit: Int, lower_limit: Int) -> U128 {
-  proved require @can_split(limit, lower_limit) and @lower.hull.end() <= @upper.hull.start()
-
-  plus(@lower.choice(lower_limit).spared, @upper.choice(limit - lower_limit).spared)
-}
-
-// Counts the blocks that a split uses, which may be fewer than its limit.
-inline fn Halves.used_inside(self, limit: Int, lower_limit: Int) -> Int {
-  proved require @can_split(limit, lower_limit)
-
-  @lower.choice(lower_limit).used + @upper.choice(limit - lower_limit).used
-}
-
-// Follows the choices down the tree, and returns the blocks that they take.
-fn Plan.cover(self, limit: Size) -> List<Prefix> {
-  proved require @has_limit(limit)
-  claim are_in_order(result, @hull.width) and are_merged(result) and result.size == @used(limit)
+// Follows a choice down the tree, and returns the blocks that it takes.
+fn Plan.cover(self, choice: Choice) -> List<Prefix> {
+  proved require @choices.has(choice)
+  claim are_in_order(result, @hull.width) and are_merged(result) and result.size == choice.used
   claim every block in result { @hull.encloses(block) }
   claim @is_covered_by(result)
   claim every protected: List<Range> {
     if @heeds(protected) { are_clear(result, protected) }
   }
 
-  claim count_inside(result, @hull) <= @hull.size() - @spared(limit)
+  claim count_inside(result, @hull) <= @hull.size() - choice.spared.value()
 
-  choice = @choice(limit)
   if @halves is some(halves) and choice.spared != u128.zero {
-    prove halves.is_best(@hull, limit, choice)
-    lower_limit = halves.best_split(limit)
-    lower = halves.lower.cover(lower_limit)
-    upper = halves.upper.cover(limit - lower_limit)
+    (lower_choice, upper_choice) = halves.best_split(choice.used)
+    proof split_is_found_again(self, halves, choice, (lower_choice, upper_choice))
+    lower = halves.lower.cover(lower_choice)
+    upper = halves.upper.cover(upper_choice)
     proof joined_covers_add_up(@hull, halves, lower, upper)
     proof joined_covers_stay_merged(@hull, halves, lower, upper)
     return lower + upper
@@ -332,21 +287,11 @@ spec fn Plan.heeds(self, protected: [Range]) -> Bool {
     }
 }
 
-spec fn Plan.has_limit(self, limit: Int) -> Bool {
-  @lowest_limit <= limit < @lowest_limit + @choices.size
-}
-
-spec fn Plan.spared(self, limit: Int) -> Int {
-  if @has_limit(limit) { @choices[limit - @lowest_limit].spared.value() } else { 0 }
-}
-
-spec fn Plan.used(self, limit: Int) -> Int {
-  if @has_limit(limit) { @choices[limit - @lowest_limit].used } else { 0 }
-}
+spec fn Plan.has_limit(self, limit: Int) -> Bool { @lowest_limit <= limit <= @highest_limit }
 
 spec fn Plan.fits(self, leeway: Leeway) -> Bool {
   @lowest_limit == max(@needed, @block_count - leeway.excess)
-    and @lowest_limit + @choices.size - 1 == min(@block_count, @needed + leeway.slack)
+    and @highest_limit == min(@block_count, @needed + leeway.slack)
 }
 
 spec fn Plan.is_built_from(self, halves: Halves) -> Bool {
@@ -355,14 +300,23 @@ spec fn Plan.is_built_from(self, halves: Halves) -> Bool {
     and halves.can_need(@hull, @needed)
     and halves.lower.has_every_share_of(self)
     and halves.upper.has_every_share_of(self)
-    and every at, choice in @choices { halves.is_best(@hull, @lowest_limit + at, choice) }
+    and halves.are_best(@hull, @highest_limit, @choices)
 }
 
 // Whether a half's table has each limit that its fork could usefully give it.
 spec fn Plan.has_every_share_of(self, fork: Plan) -> Bool {
   @lowest_limit <= max(@needed, fork.lowest_limit - (fork.block_count - @block_count))
-    and @lowest_limit + @choices.size
-      >= min(@block_count + 1, fork.lowest_limit + fork.choices.size - (fork.needed - @needed))
+    and @highest_limit >= min(@block_count, fork.highest_limit - (fork.needed - @needed))
+}
+
+// Whether each choice spares more than those before it, with more blocks, and is the last that
+// keeps to some limit from `lowest` to `highest`.
+spec fn is_table(choices: [Choice], lowest: Int, highest: Int) -> Bool {
+  choices.size >= 1 and every j, choice in choices {
+    1 <= choice.used <= highest and (choice.used <= lowest) == (j == 0) and every i in 0..j {
+      choices[i].used < choice.used and choices[i].spared < choice.spared
+    }
+  }
 }
 
 // Whether the halves' hulls lie on either side of a hull's middle.
@@ -380,48 +334,4 @@ spec fn Halves.can_need(self, hull: Prefix, needed: Int) -> Bool {
   if needed == 1 { return @lower.needed == 1 and @upper.needed == 1 }
   needed == @lower.needed + @upper.needed
     and (needed > 2 or @lower.hull.size() + @upper.hull.size() < hull.size())
-}
-
-// Whether the halves' tables have some split of a limit.
-spec fn Halves.can_share(self, limit: Int) -> Bool {
-  @lower.lowest_limit + @upper.lowest_limit
-    <= limit
-    <= @lower.highest_limit() + @upper.highest_limit()
-}
-
-spec fn Halves.can_split(self, limit: Int, lower_limit: Int) -> Bool {
-  @lower.has_limit(lower_limit) and @upper.has_limit(limit - lower_limit)
-}
-
-spec fn Halves.spared(self, limit: Int, lower_limit: Int) -> Int {
-  @lower.spared(lower_limit) + @upper.spared(limit - lower_limit)
-}
-
-spec fn Halves.used(self, limit: Int, lower_limit: Int) -> Int {
-  @lower.used(lower_limit) + @upper.used(limit - lower_limit)
-}
-
-// Whether one split of a limit spares more than another, or as many with fewer blocks.
-spec fn Halves.beats(self, limit: Int, split: Int, other: Int) -> Bool {
-  gain = @spared(limit, split) - @spared(limit, other)
-  gain > 0 or (gain == 0 and @used(limit, split) < @used(limit, other))
-}
-
-spec fn Halves.is_best_split(self, limit: Int, split: Int) -> Bool {
-  @can_split(limit, split) and every other in 1..limit {
-    if @can_split(limit, other) { not @beats(limit, other, split) }
-  }
-}
-
-// Whether a choice says truly what the best split of its limit spares, and how many blocks that
-// takes.
-spec fn Halves.is_best(self, hull: Prefix, limit: Int, choice: Choice) -> Bool {
-  spared = choice.spared.value()
-  if limit == 1 { return spared == 0 and choice.used == 1 }
-  outside = hull.size() - @lower.hull.size() - @upper.hull.size()
-  spared < hull.size() and 1 <= choice.used <= limit and any split in 1..limit {
-    @is_best_split(limit, split)
-      and spared == outside + @spared(limit, split)
-      and choice.used == if spared == 0 { 1 } else { @used(limit, split) }
-  }
 }

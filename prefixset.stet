@@ -249,7 +249,7 @@ pub data Cover { blocks: List<Prefix>, added: Nat }
 // the covers that add that few, it gives one with the fewest blocks. It fails if the limit is
 // negative, or is 0 and the set isn't empty.
 //
-// For a set of n blocks, the time grows as n times the smaller of `limit` and `n - limit`.
+// For a set of n blocks, the time grows at most as n times the smaller of `limit` and `n - limit`.
 pub fn PrefixSet.cover(self, limit: Int) -> Cover fails Problem {
   claim succeeds == (limit >= 1 or (limit == 0 and @is_empty()))
   claim if fails { fails :limit_too_low(limit) }

@@ -13,9 +13,11 @@ proof fn no_rival_does_better(plan: Plan, protected: [Range], rival: [Prefix], l
   require plan.heeds(protected), are_clear(rival, protected)
   require plan.is_covered_by(rival), plan.has_limit(limit)
   require count_touching(rival, plan.hull) <= limit or limit == plan.block_count
-  claim count_inside(rival, plan.hull) >= plan.hull.size() - plan.spared(limit)
-  claim if count_inside(rival, plan.hull) == plan.hull.size() - plan.spared(limit) {
-    plan.used(limit) <= count_touching(rival, plan.hull)
+
+  spec choice = plan.choice(limit)
+  claim count_inside(rival, plan.hull) >= plan.hull.size() - choice.spared.value()
+  claim if count_inside(rival, plan.hull) == plan.hull.size() - choice.spared.value() {
+    choice.used <= count_touching(rival, plan.hull)
   }
 
   hull = plan.hull
@@ -29,15 +31,40 @@ proof fn no_rival_does_better(plan: Plan, protected: [Range], rival: [Prefix], l
     // A half that gets more blocks than it has leaves passes the rest to the other.
     share =
       max(min(count_touching(rival, lower.hull), lower.block_count), limit - upper.block_count)
-    prove limit >= 2 and halves.can_split(limit, share)
+    prove limit >= 2 and lower.has_limit(share) and upper.has_limit(limit - share)
     no_rival_does_better(lower, protected, rival, share)
     no_rival_does_better(upper, protected, rival, limit - share)
     count_by_halves(hull, halves, rival)
-    prove halves.is_best(hull, limit, plan.choices[limit - plan.lowest_limit])
+    choice_is_best(plan, halves, limit, lower.choice(share), upper.choice(limit - share))
   } else {
     // The hull is a leaf, or the rival takes it whole. Either way, the rival spares none of it.
     prove every x in hull.start()..hull.end() { holds(rival, x) }
   }
+}
+
+// No split of a limit does better than the table's choice for it.
+proof fn choice_is_best(plan: Plan, halves: Halves, limit: Int, lower: Choice, upper: Choice) {
+  require plan.is_built_from(halves), plan.has_limit(limit), lower.used + upper.used <= limit
+  require halves.lower.choices.has(lower), halves.upper.choices.has(upper)
+
+  spec choice = plan.choice(limit)
+  claim halves.spared(plan.hull, lower, upper) <= choice.spared.value()
+  claim if halves.spared(plan.hull, lower, upper) == choice.spared.value() {
+    choice.used <= lower.used + upper.used
+  }
+
+  prove choice == plan.choices[plan.count_within(limit) - 1]
+  prove halves.is_best(plan.hull, limit, choice)
+}
+
+// The best split of a choice's blocks uses all of them, and spares just what the choice says.
+proof fn split_is_found_again(plan: Plan, halves: Halves, choice: Choice, split: (Choice, Choice)) {
+  require plan.is_built_from(halves), plan.choices.has(choice), choice.spared.value() > 0
+  require halves.is_best_split(choice.used, split)
+  claim split.0.used + split.1.used == choice.used
+  claim halves.spared(plan.hull, split.0, split.1) == choice.spared.value()
+
+  prove halves.is_best(plan.hull, choice.used, choice)
 }
 
 // A rival that's as tight as a set's own blocks holds just the same addresses.
@@ -201,7 +228,7 @@ proof fn table_is_a_floor(plan: Plan, protected: [Range], rival: [Prefix], limit
   require plan.heeds(protected), are_clear(rival, protected), plan.is_covered_by(rival)
   claim rival.size >= plan.needed
   claim if plan.has_limit(limit) and rival.size <= limit {
-    total_size(rival) >= plan.hull.size() - plan.spared(limit)
+    total_size(rival) >= plan.hull.size() - plan.choice(limit).spared.value()
   }
 
   cover_has_what_is_needed(plan, protected, rival)

@@ -1,0 +1,231 @@
+// Works out a fork's table. A split takes one choice from each half's table, so the work goes by
+// the number of choices that they have, and not by their blocks.
+
+part of cover
+
+// How many neighboring choices one test can rule out.
+const run_size = 16
+
+// Lists a fork's best choices for a span of limits.
+fn Halves.table(self, hull: Prefix, lowest_limit: Size, highest_limit: Size) -> List<Choice> {
+  proved require @divide(hull) and 1 <= lowest_limit <= highest_limit
+  proved require lowest_limit == 1 or @can_share(lowest_limit)
+  claim is_table(result, lowest_limit, highest_limit) and @are_best(hull, highest_limit, result)
+
+  var best = if lowest_limit == 1 { whole_hull } else { @best_choice(hull, lowest_limit) }
+  most = @most_spared(hull, lowest_limit + 1, highest_limit - lowest_limit)
+
+  // The tables are most of a cover's memory, so they keep no room to grow.
+  var choices = List<Choice>()
+  choices.reserve_exact(most.size + 1)
+  choices.push(best)
+  for at, spared in most {
+    invariant is_table(choices, lowest_limit, lowest_limit + at)
+      and best == choices[choices.size - 1]
+    invariant @are_best(hull, lowest_limit + at, choices)
+    invariant every i in 0..at { most[i] <= best.spared }
+
+    if spared > best.spared {
+      best = Choice { spared, used: lowest_limit + 1 + at }
+      choices.push(best)
+    }
+  }
+
+  choices.shrink_to_fit()
+  choices
+}
+
+// For each of `count` numbers of blocks from `from` up, finds the most that a split can spare with
+// just that many. An entry may be lower, or 0, if an earlier one spares as many.
+fn Halves.most_spared(self, hull: Prefix, from: Int, count: Size) -> List<U128> {
+  proved require @divide(hull) and 1 <= from <= (1 << 56) + 1
+  claim result.size == count and @can_spare(hull, from, result)
+  claim every lower in @lower.choices { @was_tried(hull, lower, from, result) }
+
+  var most = List.filled(count, u128.zero)
+
+  // A sample of the splits comes close to the best, which lets most of the others be skipped.
+  for at in run_size..@lower.choices.size by run_size {
+    invariant most.size == count and @can_spare(hull, from, most)
+
+    @try_splits(hull, @lower.choices[at], from, edit most)
+  }
+
+  for done, lower in @lower.choices {
+    invariant most.size == count and @can_spare(hull, from, most)
+    invariant every i in 0..done { @was_tried(hull, @lower.choices[i], from, most) }
+
+    @try_splits(hull, lower, from, edit most)
+  }
+
+  most
+}
+
+// Tries one choice of the lower half with each of the upper half's. Nearly all of a large cover's
+// time goes here.
+fn Halves.try_splits(self, hull: Prefix, lower: Choice, from: Int, edit most: [U128]) {
+  proved require @divide(hull) and @lower.choices.has(lower) and 1 <= from <= (1 << 56) + 1
+  proved require @can_spare(hull, from, most)
+  claim @can_spare(hull, from, most) and @was_tried(hull, lower, from, most)
+  claim every at in 0..most.size { (old most)[at] <= most[at] }
+
+  base = plus(@outside(hull), lower.spared)
+  fewest = from - lower.used
+  uppers = @upper.choices[..@upper.count_within(fewest + most.size - 1)]
+  var start = @upper.count_within(fewest - 1)
+  spec first = start
+  while start < uppers.size {
+    invariant first <= start and @can_spare(hull, from, most)
+    invariant every at in 0..most.size { (old most)[at] <= most[at] }
+    invariant every i in first..start {
+      i >= uppers.size or reaches(most, uppers[i].used - fewest, @spared(hull, lower, uppers[i]))
+    }
+
+    // A run's first choice has the fewest blocks, and its last spares the most.
+    end = min(start + run_size, uppers.size)
+    if most[uppers[start].used - fewest] < plus(base, uppers[end - 1].spared) {
+      spec before = most
+      for i in start..end {
+        invariant @can_spare(hull, from, most)
+          and every at in 0..most.size { before[at] <= most[at] }
+        invariant every j in start..i {
+          @spared(hull, lower, uppers[j]) <= most[uppers[j].used - fewest].value()
+        }
+
+        (at, spared) = (uppers[i].used - fewest, plus(base, uppers[i].spared))
+        if most[at] < spared { most[at] = spared }
+      }
+    }
+
+    start = end
+  }
+}
+
+// Counts the addresses that any split spares, since they're in neither half's own hull.
+fn Halves.outside(self, hull: Prefix) -> U128 {
+  proved require @divide(hull)
+  claim result.value() == hull.size() - @lower.hull.size() - @upper.hull.size()
+
+  minus(minus(minus(hull.span(), @lower.hull.span()), @upper.hull.span()), one)
+}
+
+// Works out a fork's best choice for one limit.
+fn Halves.best_choice(self, hull: Prefix, limit: Size) -> Choice {
+  proved require @divide(hull) and @can_share(limit)
+  claim 1 <= result.used <= limit and @is_best(hull, limit, result)
+
+  (lower, upper) = @best_split(limit)
+  spared = plus(plus(lower.spared, upper.spared), @outside(hull))
+  if spared == u128.zero { return whole_hull }
+  Choice { spared, used: lower.used + upper.used }
+}
+
+// Returns the choice that each half takes in the best split of a limit. It tries each of the lower
+// half's, and gives the rest of the limit to the upper half.
+fn Halves.best_split(self, limit: Size) -> (Choice, Choice) {
+  proved require @can_share(limit) and @lower.hull.end() <= @upper.hull.start()
+  claim @is_best_split(limit, result)
+
+  var best = (@lower.choices[0], @upper.choices[0])
+  for at in 0..@lower.count_within(limit - @upper.choices[0].used) {
+    invariant @lower.choices.has(best.0) and @upper.choices.has(best.1)
+    invariant best.0.used + best.1.used <= limit
+    invariant every i in 0..at { @is_no_better_with(@lower.choices[i], limit, best) }
+
+    lower = @lower.choices[at]
+    upper = @upper.choice(limit - lower.used)
+    (spared, most) = (plus(lower.spared, upper.spared), plus(best.0.spared, best.1.spared))
+    if spared > most or (spared == most and lower.used + upper.used < best.0.used + best.1.used) {
+      best = (lower, upper)
+    }
+  }
+
+  best
+}
+
+// The claims above are written in terms of these definitions.
+
+// Whether the halves' tables have some split that keeps to a limit.
+spec fn Halves.can_share(self, limit: Int) -> Bool {
+  @lower.choices[0].used + @upper.choices[0].used <= limit
+}
+
+// The number of a hull's addresses that a split spares.
+spec fn Halves.spared(self, hull: Prefix, lower: Choice, upper: Choice) -> Int {
+  hull.size()
+    - @lower.hull.size()
+    - @upper.hull.size()
+    + lower.spared.value()
+    + upper.spared.value()
+}
+
+// Whether some split spares just this many addresses with just this many blocks.
+spec fn Halves.has_split(self, hull: Prefix, spared: Int, used: Int) -> Bool {
+  any lower in @lower.choices {
+    any upper in @upper.choices {
+      @spared(hull, lower, upper) == spared and lower.used + upper.used == used
+    }
+  }
+}
+
+// Whether each entry is 0, or is what some split spares with its number of blocks.
+spec fn Halves.can_spare(self, hull: Prefix, from: Int, most: [U128]) -> Bool {
+  every at, spared in most {
+    spared.value() == 0 or @has_split(hull, spared.value(), from + at)
+  }
+}
+
+// Whether some entry up to `at` spares at least this many.
+spec fn reaches(most: [U128], at: Int, spared: Int) -> Bool {
+  any i in 0..most.size { i <= at and spared <= most[i].value() }
+}
+
+// Whether each split with this lower choice is matched by an entry that has no more blocks.
+spec fn Halves.was_tried(self, hull: Prefix, lower: Choice, from: Int, most: [U128]) -> Bool {
+  every upper in @upper.choices {
+    at = lower.used + upper.used - from
+    if 0 <= at < most.size { reaches(most, at, @spared(hull, lower, upper)) }
+  }
+}
+
+// Whether no split of a limit with this lower choice spares more than another, or as many with
+// fewer blocks.
+spec fn Halves.is_no_better_with(self, lower: Choice, limit: Int, best: (Choice, Choice)) -> Bool {
+  every upper in @upper.choices {
+    gain =
+      lower.spared.value() + upper.spared.value() - best.0.spared.value() - best.1.spared.value()
+    used = lower.used + upper.used
+    if used <= limit {
+      gain < 0 or (gain == 0 and best.0.used + best.1.used <= used)
+    }
+  }
+}
+
+spec fn Halves.is_best_split(self, limit: Int, split: (Choice, Choice)) -> Bool {
+  @lower.choices.has(split.0)
+    and @upper.choices.has(split.1)
+    and split.0.used + split.1.used <= limit
+    and every lower in @lower.choices { @is_no_better_with(lower, limit, split) }
+}
+
+// Whether a choice takes the hull whole or is some split, and no split of a limit spares more, or
+// as many with fewer blocks.
+spec fn Halves.is_best(self, hull: Prefix, limit: Int, choice: Choice) -> Bool {
+  spared = choice.spared.value()
+  (if spared == 0 { choice.used == 1 } else { @has_split(hull, spared, choice.used) })
+    and every lower in @lower.choices {
+      every upper in @upper.choices {
+        gain = @spared(hull, lower, upper) - spared
+        used = lower.used + upper.used
+        if used <= limit { gain < 0 or (gain == 0 and choice.used <= used) }
+      }
+    }
+}
+
+// Whether each choice of a table is the best until the next one fits, and the last is the best for
+// `highest`.
+spec fn Halves.are_best(self, hull: Prefix, highest: Int, choices: [Choice]) -> Bool {
+  every at, choice in choices {
+    @is_best(hull, if at + 1 < choices.size { choices[at + 1].used - 1 } else { highest }, choice)
+  }
+}
