@@ -1,7 +1,7 @@
 // Runs calls whose time the package promises, at their real size, and fails if one is late.
 
 import big { Nat }
-import prefixset { Cover, Prefix, PrefixSet, Problem }
+import prefixset { Cover, Prefix, PrefixSet, Problem, Range }
 import u128 { U128, wrap }
 
 fn on_time<T, E>(job: Str, limit: Duration, work: fn() -> T fails E) -> T fails E {
@@ -71,7 +71,24 @@ fn check_exceptions() {
   check_cover("a protected limit", 115_903, 1_008, () => set.protected_cover(twenty, 116_000))
 }
 
+fn check_budget_of_zero() {
+  set = PrefixSet.of_ranges(128, List.filled_by(100_000, at => {
+    start = wrap(at).shl(111)
+    Range.new(start.bit_or(wrap(1)), start.bit_or(u128.max_value.shr(18)))
+  }))
+
+  nothing = PrefixSet.empty(128)
+  start = Clock.monotonic()
+  exact = set.protected_cover(nothing, 11_000_000)
+  limit = (Clock.monotonic() - start) * 2
+  cover = on_time("a budget of 0", limit, () => set.cover_within_budget(nothing, Nat.zero()))
+  if cover != exact or cover.blocks.size != 11_000_000 or not cover.added.is_zero() {
+    panic("wrong: a budget of 0")
+  }
+}
+
 fn main() {
   check_networks()
   check_exceptions()
+  check_budget_of_zero()
 }

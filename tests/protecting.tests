@@ -164,6 +164,16 @@ test "a larger budget buys a shorter cover" {
   }
 }
 
+test "a budget of 0 gives the set's own blocks, and is refused as any other is" {
+  set = PrefixSet.of_ranges(8, [range(16, 31), range(33, 38)])
+  expect shown(set.cover_within_budget(PrefixSet.empty(8), nat(0)))
+    == "[0x10/4, 0x21/8, 0x22/7, 0x24/7, 0x26/8] adds 0"
+  member = wrap(34)
+  expect set.cover_within_budget(addresses(8, [34]), nat(0)) fails :protected_member(member)
+  expect set.cover_within_budget(PrefixSet.empty(9), nat(0)) fails :mixed_widths(8, 9)
+  expect shown(PrefixSet.empty(8).cover_within_budget(PrefixSet.empty(8), nat(0))) == "[] adds 0"
+}
+
 test "a budget can be as large as the widest space, or larger" {
   set = model.wide_set([(u128.zero, u128.zero), (u128.max_value, u128.max_value)])
   (nothing, middle) = (PrefixSet.empty(128), wrap(1).shl(127))
