@@ -25,6 +25,7 @@ fn Halves.table(self, hull: Prefix, lowest_limit: Size, highest_limit: Size) -> 
     invariant @are_best(hull, lowest_limit + at, choices)
     invariant every i in 0..at { most[i] <= best.spared }
 
+    proof next_limit_is_best(self, hull, lowest_limit, most, at, best)
     if spared > best.spared {
       best = Choice { spared, used: lowest_limit + 1 + at }
       choices.push(best)
@@ -130,10 +131,14 @@ fn Halves.best_split(self, limit: Size) -> (Choice, Choice) {
   for at in 0..@lower.count_within(limit - @upper.choices[0].used) {
     invariant @lower.choices.has(best.0) and @upper.choices.has(best.1)
     invariant best.0.used + best.1.used <= limit
+    invariant best.0.spared.value() + best.1.spared.value() < 1 << 128
     invariant every i in 0..at { @is_no_better_with(@lower.choices[i], limit, best) }
 
     lower = @lower.choices[at]
     upper = @upper.choice(limit - lower.used)
+
+    // The sum fits, since each half spares less than its own hull.
+    prove lower.spared.value() < @lower.hull.size() and upper.spared.value() < @upper.hull.size()
     (spared, most) = (plus(lower.spared, upper.spared), plus(best.0.spared, best.1.spared))
     if spared > most or (spared == most and lower.used + upper.used < best.0.used + best.1.used) {
       best = (lower, upper)

@@ -42,6 +42,30 @@ proof fn no_rival_does_better(plan: Plan, protected: [Range], rival: [Prefix], l
   }
 }
 
+// With one more block, the best choice either stays or is a split that uses them all.
+proof fn next_limit_is_best(
+  halves: Halves,
+  hull: Prefix,
+  lowest: Int,
+  most: [U128],
+  at: Int,
+  best: Choice,
+) {
+  require 0 <= at < most.size,
+    0 <= lowest,
+    best.used <= lowest + at <= (1 << 56) - 1,
+    halves.is_best(hull, lowest + at, best)
+  require halves.can_spare(hull, lowest + 1, most), every i in 0..at { most[i] <= best.spared }
+  require every lower in halves.lower.choices { halves.was_tried(hull, lower, lowest + 1, most) }
+
+  spec limit = lowest + 1 + at
+  claim halves.is_best(
+    hull,
+    limit,
+    if most[at] > best.spared { Choice { spared: most[at], used: limit } } else { best },
+  )
+}
+
 // No split of a limit does better than the table's choice for it.
 proof fn choice_is_best(plan: Plan, halves: Halves, limit: Int, lower: Choice, upper: Choice) {
   require plan.is_built_from(halves), plan.has_limit(limit), lower.used + upper.used <= limit
