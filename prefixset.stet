@@ -394,6 +394,11 @@ pub fn PrefixSet.cover_within_budget(self, protected: PrefixSet, budget: Nat) ->
   }
 
   claim if succeeds { result == @protected_cover(protected, result.blocks.size) }
+  claim if succeeds and budget.value() == 0 {
+    result.blocks == @blocks()
+      and cost.steps()
+        <= ranges.steps_to_compare(@ranges, protected.ranges) + 8 * result.blocks.size
+  }
 
   @check_can_protect(protected)
   exact = @blocks()
