@@ -29,6 +29,7 @@
 14. A longest length of the whole width changes nothing.
 15. Asking whether a small set overlaps a large one, or either is a subset of the other, costs about
     as much as looking up the small one's ranges.
+16. A budget of 0 gives the set's own blocks, for about what it costs to list them.
 
 ## Other rules
 - If several covers tie on both added addresses and blocks, any of them will do, but equal inputs

@@ -64,6 +64,7 @@ pub fn tightest(width: Width, blocks: [Prefix], protected: [Range], limit: Int) 
   proved require limit >= blocks_needed(blocks, protected)
   claim are_in_order(result, width) and result.size <= limit and covers(result, blocks)
   claim are_merged(result) and are_clear(result, protected)
+  claim if blocks.size <= limit { result == blocks }
   claim every rival: List<Prefix> {
     if rival.size <= limit and covers(rival, blocks) and are_clear(rival, protected) {
       is_no_worse(result, rival)

@@ -371,7 +371,8 @@ pub fn PrefixSet.protected_cover(self, protected: PrefixSet, limit: Int) -> Cove
 // addresses. It's the cover that `protected_cover` gives for that many blocks. It fails as
 // `least_limit` does, and never for its budget.
 //
-// It takes several times as long as that `protected_cover`.
+// A budget of 0 costs about as much as `blocks`. Any other searches the limits, which can take tens
+// of times as long as that `protected_cover`, even if it ends with the set's own blocks.
 pub fn PrefixSet.cover_within_budget(self, protected: PrefixSet, budget: Nat) -> Cover
     fails Problem {
   claim succeeds == @can_protect(protected)
@@ -393,7 +394,10 @@ pub fn PrefixSet.cover_within_budget(self, protected: PrefixSet, budget: Nat) ->
     }
   }
 
-  claim if succeeds { result == @protected_cover(protected, result.blocks.size) }
+  claim if succeeds and @protected_cover(protected, result.blocks.size) returns found {
+    result == found
+  }
+
   claim if succeeds and budget.value() == 0 {
     result.blocks == @blocks()
       and cost.steps()
@@ -404,6 +408,13 @@ pub fn PrefixSet.cover_within_budget(self, protected: PrefixSet, budget: Nat) ->
   exact = @blocks()
   proof in_terms_of_blocks(self, protected, exact)
   proof added_by_any_cover(self, exact)
+  if budget.is_zero() {
+    own = Cover { blocks: exact, added: Nat.zero() }
+    proof own_blocks_are_the_shortest(self, own.blocks)
+    proof own_blocks_are_a_protected_cover(self, protected, own)
+    return own
+  }
+
   shortest = cover.shortest(@width, exact, protected.ranges, @count().add(budget))
 
   // Asking again makes sure that both calls choose the same one of several equally good covers.
@@ -688,6 +699,13 @@ pub proof fn nothing_protected_same_cover(set: PrefixSet, protected: PrefixSet, 
   }
 
   ranges.canonical_is_unique(protected.ranges, [])
+}
+
+// A budget's number of blocks is never refused as a limit, and gives the very same cover.
+pub proof fn budget_gives_a_protected_cover(set: PrefixSet, protected: PrefixSet, budget: Nat) {
+  claim if set.cover_within_budget(protected, budget) returns found {
+    found == set.protected_cover(protected, found.blocks.size)
+  }
 }
 
 // Each cover that takes a protected set also lists the same blocks when it's loaded back.

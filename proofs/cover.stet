@@ -92,7 +92,7 @@ proof fn split_is_found_again(plan: Plan, halves: Halves, choice: Choice, split:
 }
 
 // A rival that's as tight as a set's own blocks holds just the same addresses.
-proof fn exact_cover_is_best(width: Int, blocks: [Prefix], rival: [Prefix]) {
+pub proof fn exact_cover_is_best(width: Int, blocks: [Prefix], rival: [Prefix]) {
   require are_in_order(blocks, width), are_merged(blocks), covers(rival, blocks)
   claim is_no_worse(blocks, rival)
 

@@ -72,3 +72,26 @@ proof fn needed_is_least(set: PrefixSet, protected: PrefixSet, exact: [Prefix]) 
     protection.no_cover_has_fewer(set.width, exact, protected.ranges, rival)
   }
 }
+
+// No other cover adds nothing with as few blocks.
+proof fn own_blocks_are_the_shortest(set: PrefixSet, exact: [Prefix]) {
+  require set.is_listed_by(exact), prefix.are_in_order(exact, set.width), prefix.are_merged(exact)
+  claim every rival: List<Prefix> {
+    if set.is_covered_by(rival) and set.count_added_by(rival) <= 0 { exact.size <= rival.size }
+  } by {
+    added_by_any_cover(set, exact)
+    cover.exact_cover_is_best(set.width, exact, rival)
+  }
+}
+
+proof fn own_blocks_are_a_protected_cover(set: PrefixSet, protected: PrefixSet, own: Cover) {
+  require set.can_protect(protected), own.added.value() == 0, set.is_listed_by(own.blocks)
+  require prefix.are_in_order(own.blocks, set.width), prefix.are_merged(own.blocks)
+  claim if set.protected_cover(protected, own.blocks.size) returns found { found == own }
+
+  added_by_any_cover(set, own.blocks)
+  if set.blocks() returns listed { blocks.merged_is_unique(set.width, listed, own.blocks) }
+  if set.protected_cover(protected, own.blocks.size) returns found {
+    found.added.equals_by_value(own.added)
+  }
+}
