@@ -1,11 +1,5 @@
 # Notes
 
-## Open questions
-- What should happen if a longest length forces in a protected address, as /24 does when an entry
-  and a partner share a /24? The ticket doesn't say, and no cover can keep rules 5, 10 and 13. For
-  now the call is refused with a new problem, `:protected_neighbor`, which gives the lowest such
-  address. It comes before any refusal of the limit, since no limit would work (rule 12).
-
 ## Rules that must always hold
 1. A set holds just the addresses that I put in it, and joining, intersecting, subtracting and
    complementing neither lose an address nor invent one.
@@ -30,6 +24,8 @@
 15. Asking whether a small set overlaps a large one, or either is a subset of the other, costs about
     as much as looking up the small one's ranges.
 16. A budget of 0 gives the set's own blocks, for about what it costs to list them.
+17. If a longest length forces in addresses that I protected, the call is refused with the lowest of
+    them, and that comes before any refusal of my limit.
 
 ## Other rules
 - If several covers tie on both added addresses and blocks, any of them will do, but equal inputs

@@ -46,7 +46,37 @@ and that cover adds 748,571. So look at `added`, or give a budget.
 
 **A longest length can clash with a protected address.** If one of the set's addresses shares a /24
 with a protected one, no cover can keep to /24, so the call is refused with `:protected_neighbor`.
-Subtract that /24 from whichever of the two sets should give way.
+That names only the lowest clash. To find them all at once, cover the set with nothing protected and
+no real limit, which adds just what the length forces in:
+
+```stet
+import local/prefixset { Prefix, PrefixSet }
+import u128 { wrap }
+
+fn addresses(members: [Int]) -> PrefixSet {
+  PrefixSet.of_prefixes(8, members.map(member => Prefix.new(8, wrap(member), 8)))
+}
+
+// The whole block of that length around each of a set's addresses.
+fn widened(set: PrefixSet, longest: Int) -> PrefixSet {
+  forced = set.cover_within_length(PrefixSet.empty(set.width), Int.max_value(), longest)
+  PrefixSet.of_prefixes(set.width, forced.blocks)
+}
+
+fn main() {
+  (set, protected) = (addresses([17, 53, 128]), addresses([31, 48, 144]))
+  clashes = widened(set, 4).intersection(protected)
+  Console.print("{clashes.ranges.map(range => (range.first, range.last))}")  // [(31, 31), (48, 48)]
+
+  // Either stop protecting those addresses,
+  all = set.cover_within_length(protected.difference(clashes), limit: 3, longest: 4)
+  Console.print("{all.blocks}")  // [0x10/4, 0x30/4, 0x80/4]
+
+  // or leave their blocks out of the set.
+  rest = set.difference(widened(clashes, 4)).cover_within_length(protected, limit: 3, longest: 4)
+  Console.print("{rest.blocks}")  // [0x80/4]
+}
+```
 
 A width is from 0 to 128 bits. An address is a `U128` that's less than 2^`width`. A larger one isn't
 cut down to fit: it's refused, whether you build with it or look it up with `has`. `u128.wrap`
@@ -202,7 +232,8 @@ The proofs are about calls that return or are refused, and they take the claims 
 ## What's only tested
 
 - The wording of a `Problem`'s message, and how a prefix prints.
-- That the example above prints what it says, which test/readme.sh checks in a new project.
+- That the examples above print what they say, which test/readme.sh checks in a new project, and that
+  the second one's way finds every clash.
 - That building, `has`, the algebra, `blocks`, and a cover whose limit is near 1 or near n don't take
   quadratic time, which tests/growth.tests checks on 300,000 blocks. It checks the same of
   `least_limit`, of a protected cover with or without a longest length, and of a budget that gives

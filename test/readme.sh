@@ -1,5 +1,5 @@
 #!/bin/sh
-# Follows README.md as a user would: adds the package to a new project, and runs the example there.
+# Follows README.md as a user would: adds the package to a new project, and runs each example there.
 # Each line that prints ends with a comment that says what it should print.
 set -eu
 
@@ -11,11 +11,16 @@ cd "$scratch"
 stet new user tool empty > /dev/null
 cd user
 stet add "$package" local/prefixset
-sed -n '/^```stet$/,/^```$/p' "$package/README.md" | sed '/^```/d' > src/main.stet
-sed -n 's|^ *Console\.print(.*)  // ||p' src/main.stet > ../expected
-[ -s ../expected ] || { echo "README.md has no example that says what it prints"; exit 1; }
+awk '/^```/ { file = ($0 == "```stet" ? "../example" ++count ".txt" : ""); next }
+  file { print > file }' "$package/README.md"
 
-# A --dev build doesn't prove the package again, which would take half a minute.
-stet build src/main.stet --dev -o ../example
-../example > ../printed
-diff ../expected ../printed
+for example in ../example*.txt; do
+  cp "$example" src/main.stet
+  sed -n 's|^ *Console\.print(.*)  // ||p' src/main.stet > ../expected
+  [ -s ../expected ] || { echo "README.md has an example that doesn't say what it prints"; exit 1; }
+
+  # A --dev build doesn't prove the package again, which would take half a minute.
+  stet build src/main.stet --dev -o ../program
+  ../program > ../printed
+  diff ../expected ../printed
+done

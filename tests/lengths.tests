@@ -21,6 +21,8 @@ fn expect_model_answers(width: Width, members: [Bool], wanted: [Bool]) {
   outside = List.filled_by(members.size, at => wanted[at] and not members[at])
   (set, protected) = (from_members(width, members), from_members(width, outside))
   for longest in 0..=width {
+    neighbors = plain_neighbors(members, outside, members.size >> longest)
+    expect clashes(set, protected, longest) == addresses(width, neighbors)
     costs = model.plain_lowest_costs(members, outside, set.blocks().size + 1, longest)
     for limit, lowest in costs {
       if lowest is some(cost) {
@@ -33,7 +35,7 @@ fn expect_model_answers(width: Width, members: [Bool], wanted: [Bool]) {
         )
         expect least == set.least_limit(protected)
       } else {
-        neighbor = wrap(lowest_neighbor(members, outside, members.size >> longest))
+        neighbor = wrap(neighbors.first() else panic("nothing else can rule out every limit"))
         expect set.cover_within_length(protected, limit, longest) fails :protected_neighbor(
           neighbor, longest,
         )
@@ -42,14 +44,21 @@ fn expect_model_answers(width: Width, members: [Bool], wanted: [Bool]) {
   }
 }
 
-// Finds the lowest protected address that shares a block of some size with a member.
-fn lowest_neighbor(members: [Bool], protected: [Bool], block_size: Size) -> Int {
+// Lists the protected addresses that share a block of some size with a member.
+fn plain_neighbors(members: [Bool], protected: [Bool], block_size: Size) -> List<Int> {
+  var neighbors = List<Int>()
   for at, is_protected in protected {
     start = at - at % block_size
-    if is_protected and members[start..start + block_size].has(true) { return at }
+    if is_protected and members[start..start + block_size].has(true) { neighbors.push(at) }
   }
 
-  panic("nothing else can rule out every limit")
+  neighbors
+}
+
+// README.md's way to find every protected neighbor at once.
+fn clashes(set: PrefixSet, protected: PrefixSet, longest: Int) -> PrefixSet {
+  forced = set.cover_within_length(PrefixSet.empty(set.width), Int.max_value(), longest)
+  PrefixSet.of_prefixes(set.width, forced.blocks).intersection(protected)
 }
 
 test "every 3-bit set gets the model's answers at every length, whatever is protected" {
@@ -136,6 +145,12 @@ test "an IPv4 blocklist keeps to /24 and spares its partners" {
   expect shown(checked_cover(set, partners, each(3, 8), 24))
     == "[0xc0000200/24, 0xc6336400/24, 0xcb007100/24] adds 652"
   expect set.cover_within_length(partners, 2, 24) fails :below_least_limit(2, 3)
+}
+
+test "a refusal names the lowest neighbor at any limit, and one more cover finds them all" {
+  (set, protected, lowest) = (addresses(8, [17, 53, 128]), addresses(8, [31, 48, 144]), wrap(31))
+  expect set.cover_within_length(protected, each(3, 0), 4) fails :protected_neighbor(lowest, 4)
+  expect clashes(set, protected, 4) == addresses(8, [31, 48])
 }
 
 test "an empty set has nothing to widen, even if every address is protected" {
