@@ -129,48 +129,70 @@ Building a set sorts its parts, `has` is a binary search, and the algebra is lin
 set from one list, and not by a `union` for each part. With a million prefixes, building takes about
 0.15 s, and a union 0.05 s.
 
-An exact cover costs more. For a set of n blocks, its time grows as n times the smaller of `limit`
-and `n - limit`, so a limit near half of a very large set is slow.
+`is_subset_of` and `overlaps` cost about a lookup for each range of the set that has fewer, whichever
+way round you ask. Checking 20,000 /24s one at a time against a million addresses takes 0.01 s.
 
-Its memory depends on the set's shape as well as on n. **A range that isn't aligned is many blocks:**
-about 110 for a long one in 128 bits. So check `blocks().size` before you cover a large set of ranges.
+An exact cover costs more. For a set of n blocks, its time grows at most as n times the smaller of
+`limit` and `n - limit`, so **a large limit on a large, scattered set is slow.** A million IPv4
+addresses take 60 to 100 s at a limit of 100,000, and evenly spaced ones can take longer. A set whose
+covers can only add a few addresses is much quicker. Everything but 2,000 addresses takes about 2 s
+at worst, for any limit or budget.
+
+A cover's memory depends on the set's shape as well as on n. **A range that isn't aligned is many
+blocks:** about 110 for a long one in 128 bits. So check `blocks().size` before you cover a large set
+of ranges.
 
 | The set | Blocks | Limit | Time | The program's memory |
 |-|-:|-:|-:|-:|
-| Scattered prefixes | 100,000 | 1,000 | 0.4 s | 60 MB |
-| Scattered prefixes | 100,000 | 50,000 | 5 s | 85 MB |
-| Scattered prefixes | 1,000,000 | 1,000 | 3 s | 600 MB |
-| Scattered prefixes | 1,000,000 | 10,000 | 21 s | 700 MB |
+| Scattered prefixes | 100,000 | 1,000 | 0.3 s | 55 MB |
+| Scattered prefixes | 100,000 | 50,000 | 2 s | 80 MB |
+| Scattered prefixes | 1,000,000 | 1,000 | 3 s | 550 MB |
+| Scattered prefixes | 1,000,000 | 10,000 | 11 s | 630 MB |
+| Scattered IPv4 addresses | 1,000,000 | 100,000 | 60 to 100 s | 720 MB |
 | Prefixes in runs that fork at nearly every bit of 128 | 1,000,000 | 1,000 | 3 s | 1.9 GB |
-| 9,000 long ranges in 128 bits | 1,000,000 | 1,000 | 3 s | 1.2 GB |
-| 100,000 long ranges in 128 bits | 11,000,000 | 10 | 4 s | 5 GB |
+| 9,000 long ranges in 128 bits | 1,000,000 | 1,000 | 2 s | 780 MB |
+| 100,000 long ranges in 128 bits | 11,000,000 | 10 | 4 to 6 s | 4.2 GB |
+| Everything in 128 bits but 2,000 addresses | 234,000 | 116,000 | 0.2 s | 80 MB |
 
-`least_limit` takes one to two times as long as `blocks()`. A protected cover's time and memory grow as
-a plain one's do, and the protected set costs by its ranges, so it can be a complement. A budget
-searches the limits from both ends, and takes several times as long as the cover that it finds.
+`least_limit` takes one to three times as long as `blocks()`. A protected cover's time and memory grow
+as a plain one's do, and the protected set costs by its ranges, so it can be a complement.
 
-Here each budget is what the cover at that limit adds, and the memory is for all three calls.
+A budget of 0 costs as much as `blocks()`. Any other searches the limits from both ends. **That took up
+to 13 times as long as the cover that it found,** and 40 times where that was the set's own blocks.
+On 100,000 scattered IPv4 addresses, with an answer of 83,500 blocks, it takes 11 s against 1.1 s.
+
+**On a set of many blocks, even a budget of 1 costs far more than listing them,** since the search
+plans a cover of the whole set at least twice, whether or not it can add anything. So to add nothing,
+pass 0.
+
+| The set | Blocks | A budget of 0 | A budget of 1 |
+|-|-:|-:|-:|
+| Scattered prefixes | 1,000,000 | 0.02 s | 1.4 s, 480 MB |
+| 100,000 long ranges in 128 bits | 11,000,000 | 0.4 s, 350 MB | 40 to 55 s, 4 to 8 GB |
+
+Below, each budget is what the cover at that limit adds, and the memory is for all three calls.
 
 | The set | Blocks | Protected | Limit | `least_limit` | `protected_cover` | `cover_within_budget` | Memory |
 |-|-:|-|-:|-:|-:|-:|-:|
-| Scattered prefixes | 20,000 | 200 prefixes | 2,000 | under 1 ms | 0.07 s | 0.2 s | 15 MB |
-| Scattered prefixes | 100,000 | 20 prefixes | 1,000 | 3 ms | 0.2 s | 1.3 s | 60 MB |
-| Scattered prefixes | 100,000 | 20 prefixes | 50,000 | 3 ms | 6 s | 28 s | 90 MB |
-| Scattered prefixes | 100,000 | 20 prefixes | 99,000 | 3 ms | 0.3 s | 1.3 s | 80 MB |
-| Scattered prefixes | 1,000,000 | 20 prefixes | 1,000 | 40 ms | 3 s | 13 s | 600 MB |
-| 9,000 long ranges in 128 bits | 1,000,000 | 20 prefixes | 1,000 | 60 ms | 4 s | 19 s | 1.2 GB |
-| 9,000 long ranges in 128 bits | 1,000,000 | Its complement | 1,000,000 | 60 ms | 0.1 s | 0.6 s | 370 MB |
-| 100,000 long ranges in 128 bits | 11,000,000 | 1 prefix | 30 | 0.7 s | 7 s | 18 s | 6.8 GB |
+| Scattered prefixes | 20,000 | 200 prefixes | 2,000 | under 1 ms | 0.05 s | 0.2 s | 11 MB |
+| Scattered prefixes | 100,000 | 20 prefixes | 1,000 | 4 ms | 0.25 s | 1.3 s | 55 MB |
+| Scattered prefixes | 100,000 | 20 prefixes | 50,000 | 4 ms | 2 s | 11 s | 80 MB |
+| Scattered prefixes | 100,000 | 20 prefixes | 99,000 | 4 ms | 0.3 s | 1.7 s | 70 MB |
+| Scattered prefixes | 1,000,000 | 20 prefixes | 1,000 | 30 ms | 3 s | 13 s | 570 MB |
+| 9,000 long ranges in 128 bits | 1,000,000 | 10 prefixes | 1,000 | 50 ms | 1.1 s | 6 s | 730 MB |
+| 9,000 long ranges in 128 bits | 1,000,000 | Its complement | 1,000,000 | 50 ms | 0.1 s | 0.05 s | 65 MB |
+| 100,000 long ranges in 128 bits | 11,000,000 | 1 prefix | 30 | 0.6 s | 7 s | 17 s | 4.9 GB |
+| Everything in 128 bits but 2,000 addresses | 234,000 | 20 addresses | 116,000 | 15 ms | 0.2 s | 2 s | 85 MB |
 
 `cover_within_length` widens the set to whole blocks of that length, and covers that. Widening costs
 about as much as building the set, and never gives it more blocks.
 
 | The set | Blocks | Protected | Limit | Longest | `protected_cover` | `cover_within_length` |
 |-|-:|-|-:|-:|-:|-:|
-| Scattered prefixes in 32 bits | 20,000 | 200 prefixes | 2,000 | 24 | 0.06 s, 13 MB | 0.06 s, 13 MB |
-| Scattered prefixes in 32 bits | 1,000,000 | 20 prefixes | 1,000 | 24 | 2.0 s, 580 MB | 2.2 s, 590 MB |
-| Scattered prefixes in 32 bits | 1,000,000 | 20 prefixes | 1,000,000 | 32 | 0.1 s, 140 MB | 0.25 s, 180 MB |
-| 9,000 long ranges in 128 bits | 1,000,000 | 20 prefixes | 1,000 | 48 | 2.0 s, 1.1 GB | 0.7 s, 190 MB |
+| Scattered prefixes in 32 bits | 20,000 | 200 prefixes | 2,000 | 24 | 0.04 s, 11 MB | 0.04 s, 12 MB |
+| Scattered prefixes in 32 bits | 1,000,000 | 20 prefixes | 1,000 | 24 | 2.4 s, 540 MB | 2.4 s, 540 MB |
+| Scattered prefixes in 32 bits | 1,000,000 | 20 prefixes | 1,000,000 | 32 | 0.1 s, 145 MB | 0.25 s, 180 MB |
+| 9,000 long ranges in 128 bits | 1,000,000 | 20 prefixes | 1,000 | 48 | 1.7 s, 740 MB | 0.4 s, 160 MB |
 
 ## What's proved
 
@@ -219,8 +241,15 @@ that you protected.
   length that isn't refused never changes the least limit.
 - Every call ends, and no arithmetic overflows.
 
+**Cost,** in Stet's steps, each of which is about one pass of a loop
+- `is_subset_of` and `overlaps` take no more than five binary searches of 64 steps for each range of
+  the set that has fewer, and five more, however many ranges the other has.
+- A budget of 0 gives the set's own blocks. It takes at most 8 steps for each, on top of that limit for
+  the set and the protected one.
+
 The proofs are about calls that return or are refused, and they take the claims of Stet's `u128` and
-`big` as given. They say nothing of time or memory, so a huge set can still run out of memory.
+`big`, and its model of steps, as given. They say nothing else of time or memory, so a huge set can
+still run out of memory.
 
 ## What's checked at run time
 
@@ -238,7 +267,12 @@ The proofs are about calls that return or are refused, and they take the claims 
   quadratic time, which tests/growth.tests checks on 300,000 blocks. It checks the same of
   `least_limit`, of a protected cover with or without a longest length, and of a budget that gives
   very few blocks or nearly n.
+- That everything but a few addresses is quick to cover, which tests/exceptions.tests checks on hundreds
+  of them.
+- That 20,000 questions about a million addresses take under a second, that covers around 2,000
+  exceptions take under 10 s, and that a budget of 0 takes under twice as long as a protected cover
+  with the same blocks. test/deadlines.stet fails if one is late.
 
 The tests in tests/ also compare the package with plain models, and test/large.stet checks its answers
-on a million prefixes. That script prints its times, but no test fails if the package only gets a few
-times slower, or uses more memory.
+on a million prefixes. That script prints its times, but no other test fails if the package only gets a
+few times slower, and none fails if it uses more memory.
