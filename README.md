@@ -134,7 +134,7 @@ way round you ask. Checking 20,000 /24s one at a time against a million addresse
 
 An exact cover costs more. For a set of n blocks, its time grows at most as n times the smaller of
 `limit` and `n - limit`, so **a large limit on a large, scattered set is slow.** A million IPv4
-addresses take 60 to 100 s at a limit of 100,000, and evenly spaced ones can take longer. A set whose
+addresses take 60 to 100 s at a limit of 100,000, or 250 s if they're evenly spaced. A set whose
 covers can only add a few addresses is much quicker. Everything but 2,000 addresses takes about 2 s
 at worst, for any limit or budget.
 
