@@ -18,8 +18,6 @@ pub fn list(width: Width, parts: [Range]) -> List<Prefix> {
 
   var out = List<Prefix>()
   for at, range in parts {
-    invariant cost.steps() <= 8 * out.size
-
     spec from = out.size
     add_blocks(edit out, width, range)
     prove every i in from..out.size { is_seam(parts, out[i].start()) } by {

@@ -77,8 +77,9 @@ pub fn lowest_shared(a: [Range], b: [Range]) -> Address? {
       if holds(a, x) and holds(b, x) { holds(a[i..], x) and holds(b[j..], x) }
     }
 
-    invariant j == 0 or j == b.size or a[i].first <= b[j].last
+    // Each pass after the first moves on in both lists, so the shorter one limits the passes.
     invariant cost.steps() <= 4 * 65 * min(i + 1, j)
+    invariant j == 0 or j == b.size or a[i].first <= b[j].last
 
     if a[i].last < b[j].first { i = seek(a, i + 1, b[j].first) }
     if i == a.size { break }
@@ -103,6 +104,7 @@ pub fn is_subset(inner: [Range], outer: [Range]) -> Bool {
 
   var i = 0, j = 0
   while i < inner.size {
+    // The ranges that it has passed are all inside outer ones.
     invariant every x in 0..1 << 128 {
       if holds(inner[..i], x) { holds(outer, x) }
     }

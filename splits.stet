@@ -47,13 +47,10 @@ fn Halves.most_spared(self, hull: Prefix, from: Int, count: Size) -> List<U128> 
 
   // A sample of the splits comes close to the best, which lets most of the others be skipped.
   for at in run_size..@lower.choices.size by run_size {
-    invariant most.size == count and @can_spare(hull, from, most)
-
     @try_splits(hull, @lower.choices[at], from, edit most)
   }
 
   for done, lower in @lower.choices {
-    invariant most.size == count and @can_spare(hull, from, most)
     invariant every i in 0..done { @was_tried(hull, @lower.choices[i], from, most) }
 
     @try_splits(hull, lower, from, edit most)

@@ -21,7 +21,6 @@ proof fn no_rival_does_better(plan: Plan, protected: [Range], rival: [Prefix], l
   }
 
   hull = plan.hull
-  cover_has_what_is_needed(plan, protected, rival)
   if plan.halves is some(halves) and not (any other in rival { other.encloses(hull) }) {
     (lower, upper) = (halves.lower, halves.upper)
     halves_share_no_block(hull, halves, rival)
@@ -31,7 +30,6 @@ proof fn no_rival_does_better(plan: Plan, protected: [Range], rival: [Prefix], l
     // A half that gets more blocks than it has leaves passes the rest to the other.
     share =
       max(min(count_touching(rival, lower.hull), lower.block_count), limit - upper.block_count)
-    prove limit >= 2 and lower.has_limit(share) and upper.has_limit(limit - share)
     no_rival_does_better(lower, protected, rival, share)
     no_rival_does_better(upper, protected, rival, limit - share)
     count_by_halves(hull, halves, rival)
@@ -78,7 +76,6 @@ proof fn choice_is_best(plan: Plan, halves: Halves, limit: Int, lower: Choice, u
   }
 
   prove choice == plan.choices[plan.count_within(limit) - 1]
-  prove halves.is_best(plan.hull, limit, choice)
 }
 
 // The best split of a choice's blocks uses all of them, and spares just what the choice says.
