@@ -230,6 +230,7 @@ that you protected.
 **How the calls agree**
 - With nothing protected, `protected_cover` gives the same cover as `cover`.
 - `cover_within_budget` gives the same cover as `protected_cover` does for that many blocks.
+- A budget of 0 gives the same blocks as `blocks`.
 - If `longest` is the whole width, `cover_within_length` gives the same cover or refusal as
   `protected_cover`.
 
@@ -241,15 +242,8 @@ that you protected.
   length that isn't refused never changes the least limit.
 - Every call ends, and no arithmetic overflows.
 
-**Cost,** in Stet's steps, each of which is about one pass of a loop
-- `is_subset_of` and `overlaps` take no more than five binary searches of 64 steps for each range of
-  the set that has fewer, and five more, however many ranges the other has.
-- A budget of 0 gives the set's own blocks. It takes at most 8 steps for each, on top of that limit for
-  the set and the protected one.
-
 The proofs are about calls that return or are refused, and they take the claims of Stet's `u128` and
-`big`, and its model of steps, as given. They say nothing else of time or memory, so a huge set can
-still run out of memory.
+`big` as given. They say nothing of time or memory, so a huge set can still run out of memory.
 
 ## What's checked at run time
 
@@ -266,7 +260,7 @@ still run out of memory.
 - That building, `has`, the algebra, `blocks`, and a cover whose limit is near 1 or near n don't take
   quadratic time, which tests/growth.tests checks on 300,000 blocks. It checks the same of
   `least_limit`, of a protected cover with or without a longest length, and of a budget that gives
-  very few blocks or nearly n.
+  very few blocks or nearly n, and that `is_subset_of` and `overlaps` don't walk the larger set.
 - That everything but a few addresses is quick to cover, which tests/exceptions.tests checks on hundreds
   of them.
 - That 20,000 questions about a million addresses take under a second, that covers around 2,000

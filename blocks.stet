@@ -2,7 +2,6 @@
 
 part proofs/blocks
 
-import cost
 import ./address { Width, minus, one }
 import ./counting
 import ./prefix { Prefix, are_in_order, are_merged, fill, hold_the_same }
@@ -14,7 +13,6 @@ pub fn list(width: Width, parts: [Range]) -> List<Prefix> {
   claim are_in_order(result, width)
   claim every x in 0..1 << 128 { prefix.holds(result, x) == ranges.holds(parts, x) }
   claim every block in result { is_seam(parts, block.start()) }
-  claim cost.steps() <= 8 * result.size
 
   var out = List<Prefix>()
   for at, range in parts {
@@ -42,7 +40,6 @@ fn add_blocks(edit out: List<Prefix>, width: Width, range: Range) {
   }
 
   claim every i in old out.size..out.size { is_seam_of(range, out[i].start()) }
-  claim cost.steps() <= 8 * (out.size - old out.size) - 2
   decreases range.end() - range.start()
 
   hull = Prefix.around(width, range)

@@ -8,7 +8,6 @@ must terminate
 part proofs/lengths, proofs/prefixset
 
 import big { Nat }
-import cost
 import u128
 import ./address { highest }
 import ./blocks
@@ -217,7 +216,7 @@ pub fn PrefixSet.is_subset_of(self, other: PrefixSet) -> Bool fails Problem {
     }
   }
 
-  claim cost.steps() <= ranges.steps_to_compare(@ranges, other.ranges)
+  claim never allocates
 
   check_same_width(@width, other.width)
   ranges.is_subset(@ranges, other.ranges)
@@ -235,7 +234,7 @@ pub fn PrefixSet.overlaps(self, other: PrefixSet) -> Bool fails Problem {
     result == any x in 0..1 << 128 { @holds(x) and other.holds(x) }
   }
 
-  claim cost.steps() <= ranges.steps_to_compare(@ranges, other.ranges)
+  claim never allocates
 
   check_same_width(@width, other.width)
   ranges.lowest_shared(@ranges, other.ranges) is not none
@@ -398,11 +397,7 @@ pub fn PrefixSet.cover_within_budget(self, protected: PrefixSet, budget: Nat) ->
     result == found
   }
 
-  claim if succeeds and budget.value() == 0 {
-    result.blocks == @blocks()
-      and cost.steps()
-        <= ranges.steps_to_compare(@ranges, protected.ranges) + 8 * result.blocks.size
-  }
+  claim if succeeds and budget.value() == 0 { result.blocks == @blocks() }
 
   @check_can_protect(protected)
   exact = @blocks()

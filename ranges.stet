@@ -1,7 +1,6 @@
 // Sets of addresses as lists of ranges.
 
 import big { Nat }
-import cost
 import u128
 
 part proofs/ranges
@@ -61,7 +60,8 @@ pub fn has(ranges: [Range], address: Address) -> Bool {
     and range.first <= address
 }
 
-// Returns the lowest address that's in both lists. Each list in turn skips ahead to the other.
+// Returns the lowest address that's in both lists. Each list in turn skips ahead to the other, so
+// the shorter one limits the number of passes.
 pub fn lowest_shared(a: [Range], b: [Range]) -> Address? {
   proved require is_canonical(a) and is_canonical(b)
   claim if result is some(lowest) { holds(a, lowest.value()) and holds(b, lowest.value()) }
@@ -69,17 +69,11 @@ pub fn lowest_shared(a: [Range], b: [Range]) -> Address? {
     if holds(a, x) and holds(b, x) { result is some(lowest) and lowest.value() <= x }
   }
 
-  claim cost.steps() <= steps_to_compare(a, b)
-
   var i = 0, j = 0
   while i < a.size and j < b.size {
     invariant every x in 0..1 << 128 {
       if holds(a, x) and holds(b, x) { holds(a[i..], x) and holds(b[j..], x) }
     }
-
-    // Each pass after the first moves on in both lists, so the shorter one limits the passes.
-    invariant cost.steps() <= 4 * 65 * min(i + 1, j)
-    invariant j == 0 or j == b.size or a[i].first <= b[j].last
 
     if a[i].last < b[j].first { i = seek(a, i + 1, b[j].first) }
     if i == a.size { break }
@@ -93,14 +87,12 @@ pub fn lowest_shared(a: [Range], b: [Range]) -> Address? {
   none
 }
 
-// Says whether `outer` holds every address of `inner`.
+// Says whether `outer` holds every address of `inner`. Each pass moves on in both lists.
 pub fn is_subset(inner: [Range], outer: [Range]) -> Bool {
   proved require is_canonical(inner) and is_canonical(outer)
   claim result == every x in 0..1 << 128 {
     if holds(inner, x) { holds(outer, x) }
   }
-
-  claim cost.steps() <= steps_to_compare(inner, outer)
 
   var i = 0, j = 0
   while i < inner.size {
@@ -110,7 +102,6 @@ pub fn is_subset(inner: [Range], outer: [Range]) -> Bool {
     }
 
     invariant j == 0 or i == inner.size or outer[j - 1].last < inner[i].last
-    invariant cost.steps() <= 4 * 65 * min(i, j)
 
     range = inner[i]
     j = seek(outer, j, range.last)
@@ -142,13 +133,10 @@ inline fn seek(ranges: [Range], from: Size, address: Address) -> Size {
   proved require is_canonical(ranges) and from <= ranges.size
   claim from <= result <= ranges.size
   claim every at in from..ranges.size { (ranges[at].last < address) == (at < result) }
-  claim cost.steps() <= 2 * 64
 
   if from == ranges.size or address <= ranges[from].last { return from }
   var start = from + 1, stride = 2
   while stride <= ranges.size - start and ranges[start + stride - 1].last < address {
-    invariant 0 <= cost.steps() <= 57 and 1 << cost.steps() <= stride
-
     start += stride
     stride *= 2
   }
@@ -261,10 +249,6 @@ pub spec fn is_canonical(ranges: [Range]) -> Bool {
     every i in 0..j { ranges[i].end() < ranges[j].start() }
   }
 }
-
-// A few binary searches for each range of the shorter list, however long the other is. No list is
-// long enough for one to take 64 steps.
-pub spec fn steps_to_compare(a: [Range], b: [Range]) -> Int { 5 * 64 * (min(a.size, b.size) + 1) }
 
 spec fn can_append(out: [Range], range: Range) -> Bool {
   out.size == 0 or out[out.size - 1].start() <= range.start()

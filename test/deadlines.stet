@@ -71,24 +71,35 @@ fn check_exceptions() {
   check_cover("a protected limit", 115_903, 1_008, () => set.protected_cover(twenty, 116_000))
 }
 
-fn check_budget_of_zero() {
-  set = PrefixSet.of_ranges(128, List.filled_by(100_000, at => {
+// A protected cover with no real limit gives the set's own blocks too, so that sets the deadline.
+fn check_budget_of_zero(job: Str, set: PrefixSet, protected: PrefixSet, blocks: Size) {
+  start = Clock.monotonic()
+  exact = set.protected_cover(protected, Int.max_value())
+
+  // A busy machine can hold up even a short call.
+  limit = max((Clock.monotonic() - start) * 2, 500ms)
+  cover =
+    on_time("a budget of 0 on {job}", limit, () => set.cover_within_budget(protected, Nat.zero()))
+  if cover != exact or cover.blocks.size != blocks or not cover.added.is_zero() {
+    panic("wrong: a budget of 0 on {job}")
+  }
+}
+
+fn check_budgets_of_zero() {
+  long = PrefixSet.of_ranges(128, List.filled_by(100_000, at => {
     start = wrap(at).shl(111)
     Range.new(start.bit_or(wrap(1)), start.bit_or(u128.max_value.shr(18)))
   }))
 
-  nothing = PrefixSet.empty(128)
-  start = Clock.monotonic()
-  exact = set.protected_cover(nothing, 11_000_000)
-  limit = (Clock.monotonic() - start) * 2
-  cover = on_time("a budget of 0", limit, () => set.cover_within_budget(nothing, Nat.zero()))
-  if cover != exact or cover.blocks.size != 11_000_000 or not cover.added.is_zero() {
-    panic("wrong: a budget of 0")
-  }
+  (nothing, singles, rest) = (exceptions(0), exceptions(1_000_000), exceptions(20_000).complement())
+  check_budget_of_zero("long ranges", long, nothing, 11_000_000)
+  check_budget_of_zero("long ranges, with the rest protected", long, long.complement(), 11_000_000)
+  check_budget_of_zero("scattered addresses", singles, nothing, 1_000_000)
+  check_budget_of_zero("a complement", rest, exceptions(20), rest.blocks().size)
 }
 
 fn main() {
   check_networks()
   check_exceptions()
-  check_budget_of_zero()
+  check_budgets_of_zero()
 }

@@ -3,6 +3,7 @@
 
 import big { Nat }
 import prefixset { Cover, Prefix, PrefixSet }
+import random
 import u128 { wrap }
 import ./model { range }
 
@@ -37,6 +38,25 @@ test "networks are quick to check against a large set, one at a time" {
     network = PrefixSet.of_prefixes(32, [Prefix.new(32, wrap(44 * at), 30)])
     expect network.overlaps(set) and set.overlaps(network)
     expect not network.is_subset_of(set) and not set.is_subset_of(network)
+  }
+}
+
+// The few ranges lie all over the large set, and each answer can be either way, so a question would
+// run out of time if it walked the large set for any of them.
+test "a few ranges are quick to compare with a large set, whichever way round" {
+  set = spaced(0)
+  var rng = random.new(1)
+  for _ in 0..10_000 {
+    picks = List.filled_by(1 + rng.below(4), _ => rng.below(3 * size))
+    few = model.addresses(32, picks)
+    (overlaps, is_inside) = (picks.any(pick => pick % 3 == 0), picks.all(pick => pick % 3 == 0))
+    expect few.overlaps(set) == overlaps and set.overlaps(few) == overlaps
+    expect few.is_subset_of(set) == is_inside and not set.is_subset_of(few)
+
+    // Its complement is a few long ranges, which each span much of the large set.
+    rest = few.complement()
+    expect rest.overlaps(set) and set.overlaps(rest)
+    expect set.is_subset_of(rest) == not overlaps and not rest.is_subset_of(set)
   }
 }
 
