@@ -23,6 +23,8 @@ fn Halves.table(self, hull: Prefix, lowest_limit: Size, highest_limit: Size) -> 
     invariant is_table(choices, lowest_limit, lowest_limit + at)
       and best == choices[choices.size - 1]
     invariant @are_best(hull, lowest_limit + at, choices)
+
+    // So a split that was skipped for an earlier entry can't beat `best` either.
     invariant every i in 0..at { most[i] <= best.spared }
 
     proof next_limit_is_best(self, hull, lowest_limit, most, at, best)
@@ -128,7 +130,6 @@ fn Halves.best_split(self, limit: Size) -> (Choice, Choice) {
   for at in 0..@lower.count_within(limit - @upper.choices[0].used) {
     invariant @lower.choices.has(best.0) and @upper.choices.has(best.1)
     invariant best.0.used + best.1.used <= limit
-    invariant best.0.spared.value() + best.1.spared.value() < 1 << 128
     invariant every i in 0..at { @is_no_better_with(@lower.choices[i], limit, best) }
 
     lower = @lower.choices[at]
