@@ -162,8 +162,7 @@ to 13 times as long as the cover that it found,** and 40 times where that was th
 On 100,000 scattered IPv4 addresses, with an answer of 83,500 blocks, it takes 11 s against 1.1 s.
 
 **On a set of many blocks, even a budget of 1 costs far more than listing them,** since the search
-plans a cover of the whole set at least twice, whether or not it can add anything. So to add nothing,
-pass 0.
+plans a cover of the whole set, whether or not it can add anything. So to add nothing, pass 0.
 
 | The set | Blocks | A budget of 0 | A budget of 1 |
 |-|-:|-:|-:|
@@ -265,7 +264,7 @@ The proofs are about calls that return or are refused, and they take the claims 
   of them.
 - That 20,000 questions about a million addresses take under a second, that covers around 2,000
   exceptions take under 10 s, and that a budget of 0 takes under twice as long as a protected cover
-  with the same blocks. test/deadlines.stet fails if one is late.
+  with the same blocks, or under half a second. test/deadlines.stet fails if one is late.
 
 The tests in tests/ also compare the package with plain models, and test/large.stet checks its answers
 on a million prefixes. That script prints its times, but no other test fails if the package only gets a
