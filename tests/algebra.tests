@@ -67,6 +67,16 @@ test "a range is a subset only if all of it is in the set, and not just its ends
   expect set.overlaps(PrefixSet.empty(9)) fails :mixed_widths(8, 9)
 }
 
+test "the full set differs from all but its ends by just those two" {
+  full = PrefixSet.full(128)
+  inner = model.wide_set([(wrap(1), u128.max_value.wrapping_sub(wrap(1)))])
+  ends = full.symmetric_difference(inner)
+  expect "{ends.count()}" == "2"
+  expect ends == model.wide_set([(u128.zero, u128.zero), (u128.max_value, u128.max_value)])
+  expect ends.is_subset_of(full) and not ends.is_subset_of(inner)
+  expect not ends.overlaps(inner) and not inner.overlaps(ends)
+}
+
 test "the empty set and the full one are each other's complement" {
   width = Width(each(0..=128))
   expect PrefixSet.empty(width).complement() == PrefixSet.full(width)

@@ -2,6 +2,7 @@
 
 import prefixset { Cover, Prefix, PrefixSet, Width }
 import u128 { U128, wrap }
+import ./helpers { message }
 import ./model { Run, Small, addresses, from_members, nat, range, shown, small_width }
 
 // Checks all that such a cover promises, apart from being the tightest.
@@ -151,6 +152,14 @@ test "a refusal names the lowest neighbor at any limit, and one more cover finds
   (set, protected, lowest) = (addresses(8, [17, 53, 128]), addresses(8, [31, 48, 144]), wrap(31))
   expect set.cover_within_length(protected, each(3, 0), 4) fails :protected_neighbor(lowest, 4)
   expect clashes(set, protected, 4) == addresses(8, [31, 48])
+}
+
+test "a protected range clashes only as far as the length reaches into it" {
+  (set, protected) = (addresses(8, [17]), PrefixSet.of_ranges(8, [range(24, 40)]))
+  expect message(() => set.cover_within_length(protected, 1, 4))
+    == "the address 24 is protected, but shares a block of length 4 with the set"
+  expect clashes(set, protected, 4) == PrefixSet.of_ranges(8, [range(24, 31)])
+  expect shown(checked_cover(set, protected, 1, 5)) == "[0x10/5] adds 7"
 }
 
 test "an empty set has nothing to widen, even if every address is protected" {

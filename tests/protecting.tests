@@ -1,7 +1,7 @@
 // Tests the calls that take a second set of protected addresses.
 
 import big { Nat }
-import prefixset { Cover, Prefix, PrefixSet, Width }
+import prefixset { Cover, Prefix, PrefixSet, Range, Width }
 import random
 import u128 { U128, wrap }
 import ./model {
@@ -164,14 +164,22 @@ test "a larger budget buys a shorter cover" {
   }
 }
 
-test "a budget of 0 gives the set's own blocks, and is refused as any other is" {
+test "a budget of 0 gives the set's own blocks" {
   set = PrefixSet.of_ranges(8, [range(16, 31), range(33, 38)])
   expect shown(set.cover_within_budget(PrefixSet.empty(8), nat(0)))
     == "[0x10/4, 0x21/8, 0x22/7, 0x24/7, 0x26/8] adds 0"
-  member = wrap(34)
-  expect set.cover_within_budget(addresses(8, [34]), nat(0)) fails :protected_member(member)
-  expect set.cover_within_budget(PrefixSet.empty(9), nat(0)) fails :mixed_widths(8, 9)
   expect shown(PrefixSet.empty(8).cover_within_budget(PrefixSet.empty(8), nat(0))) == "[] adds 0"
+}
+
+test "a budget just short of the whole space keeps the blocks on either side of bit 64" {
+  set = PrefixSet.of_ranges(65, [Range.new(wrap(u64.max_value()), wrap(1).shl(64))])
+  (nothing, own) = (PrefixSet.empty(65), "[0x0ffffffffffffffff/65, 0x10000000000000000/65]")
+  expect "{set.blocks()}" == own
+  whole = set.cover(1)
+  expect shown(whole) == "[0x00000000000000000/0] adds 36893488147419103230"
+  expect set.cover_within_budget(nothing, whole.added) == whole
+  one_less = whole.added.checked_sub(nat(1)) else panic("the cover adds some")
+  expect shown(set.cover_within_budget(nothing, one_less)) == "{own} adds 0"
 }
 
 test "a budget can be as large as the widest space, or larger" {
@@ -206,5 +214,8 @@ test "an empty set needs no blocks, even if every address is protected" {
 }
 
 test "the one address of width 0 needs a block" {
-  expect PrefixSet.full(0).least_limit(PrefixSet.empty(0)) == 1
+  (set, nothing) = (PrefixSet.full(0), PrefixSet.empty(0))
+  expect set.least_limit(nothing) == 1
+  expect shown(set.cover(1)) == "[0x0/0] adds 0"
+  expect shown(set.cover_within_budget(nothing, nat(each(0, 1)))) == "[0x0/0] adds 0"
 }

@@ -1,14 +1,10 @@
 // Each message comes from a real refusal, and its numbers differ, so that a swap would show.
 
 import big { Nat }
-import prefixset { Prefix, PrefixSet, Problem, Range }
+import prefixset { Prefix, PrefixSet, Range }
 import u128 { wrap }
+import ./helpers { message }
 import ./model { range }
-
-fn message<T>(call: fn() -> T fails Problem) -> Text {
-  _ = call() catch problem { return "{problem}" }
-  panic("the call wasn't refused")
-}
 
 test "an address that's too wide is named with the width" {
   expected = "the address 300 doesn't fit in 8 bits"
@@ -84,6 +80,24 @@ test "the lowest address that's both in the set and protected is named" {
   expect_protection_refused(protected, "the address 3 is both in the set and protected")
 }
 
+test "a budget of any size is refused for the same protected addresses" {
+  (set, budget) =
+    (PrefixSet.of_ranges(8, [range(16, 31), range(33, 38)]), model.nat(each(0, 1, 1_000)))
+  expect message(() => set.cover_within_budget(model.addresses(8, [34]), budget))
+    == "the address 34 is both in the set and protected"
+  expect message(() => set.cover_within_budget(PrefixSet.empty(9), budget))
+    == "expected a width of 8 bits, but found 9"
+}
+
+test "a protected address of the set is found beyond a protected range that's clear of it" {
+  set = model.addresses(12, List.filled_by(1_000, at => 3 * at))
+  (clear, clashing) = (range(1_000, 1_001), range(2_000, 2_004))
+  expect message(() => set.least_limit(PrefixSet.of_ranges(12, [clear, clashing])))
+    == "the address 2001 is both in the set and protected"
+  protected = PrefixSet.of_ranges(12, [clear])
+  expect not set.overlaps(protected) and set.least_limit(protected) == 11
+}
+
 test "protected addresses of another width are refused first, even if there are none" {
   expected = "expected a width of 4 bits, but found 5"
   expect_protection_refused(PrefixSet.of_ranges(5, [range(3, 9)]), expected)
@@ -95,6 +109,8 @@ test "a limit that can't spare the protected addresses is named with the least t
   expect message(() => set.protected_cover(PrefixSet.of_ranges(4, [range(1, 1)]), 2))
     == "the limit is 2, but must be at least 3"
   expect message(() => PrefixSet.empty(8).protected_cover(PrefixSet.full(8), -1))
+    == "the limit is -1, but must be at least 0"
+  expect message(() => PrefixSet.empty(8).cover_within_length(PrefixSet.full(8), -1, 4))
     == "the limit is -1, but must be at least 0"
 }
 
