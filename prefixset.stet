@@ -1,11 +1,14 @@
 // Sets of fixed-width addresses, built from aligned blocks.
+//
+// This file has a set's calls, each with its claims. specs.stet defines the terms that those use,
+// and laws.stet has the promises that relate several calls.
 
 pub module
 
 must only panic explicitly
 must terminate
 
-part proofs/lengths, proofs/prefixset
+part laws, specs, proofs/lengths, proofs/prefixset
 
 import big { Nat }
 import u128
@@ -483,333 +486,4 @@ fn PrefixSet.widened(self, length: Width) -> PrefixSet fails Problem {
   parts = @ranges.map(range => prefix.widen(@width, range, length))
   proof widened_ranges_hold_what_is_forced_in(self, length, parts)
   PrefixSet.of_ranges(@width, parts)
-}
-
-// Claims treat an address as a whole number. This says whether the set has such a number.
-pub spec fn PrefixSet.holds(self, x: Int) -> Bool { ranges.holds(@ranges, x) }
-
-// Whether some blocks hold all of the set's addresses and no others.
-pub spec fn PrefixSet.is_listed_by(self, parts: [Prefix]) -> Bool {
-  every x in 0..1 << 128 { prefix.holds(parts, x) == @holds(x) }
-}
-
-// Whether some blocks hold all of the set's addresses.
-pub spec fn PrefixSet.is_covered_by(self, parts: [Prefix]) -> Bool {
-  every x in 0..1 << 128 {
-    if @holds(x) { prefix.holds(parts, x) }
-  }
-}
-
-// Whether some blocks hold all of the set's addresses, and none that's protected.
-pub spec fn PrefixSet.is_safely_covered_by(self, protected: PrefixSet, parts: [Prefix]) -> Bool {
-  @is_covered_by(parts) and every x in 0..1 << 128 {
-    if protected.holds(x) { not prefix.holds(parts, x) }
-  }
-}
-
-// Whether the sets have the same width, and no address is in both.
-pub spec fn PrefixSet.can_protect(self, protected: PrefixSet) -> Bool {
-  @width == protected.width and every x in 0..1 << 128 { not (@holds(x) and protected.holds(x)) }
-}
-
-// Whether an address is the lowest that's in both sets.
-pub spec fn PrefixSet.is_lowest_shared(self, other: PrefixSet, lowest: Int) -> Bool {
-  @holds(lowest)
-    and other.holds(lowest)
-    and every x in 0..lowest { not (@holds(x) and other.holds(x)) }
-}
-
-// Whether some cover that holds no protected address has this many blocks, and none has fewer.
-pub spec fn PrefixSet.is_least_limit(self, protected: PrefixSet, least: Int) -> Bool {
-  (any parts: List<Prefix> {
-    parts.size == least and @is_safely_covered_by(protected, parts)
-  })
-    and every rival: List<Prefix> {
-      if @is_safely_covered_by(protected, rival) { least <= rival.size }
-    }
-}
-
-// Whether a cover holds all of the set and no protected address, is in the form that `blocks` would
-// list, and says truly how many addresses it added.
-pub spec fn PrefixSet.has_cover(self, protected: PrefixSet, found: Cover) -> Bool {
-  @is_safely_covered_by(protected, found.blocks)
-    and prefix.are_in_order(found.blocks, @width)
-    and prefix.are_merged(found.blocks)
-    and found.added.value() == @count_added_by(found.blocks)
-}
-
-// Whether each rival within a limit adds more addresses than a cover, or as many with no fewer
-// blocks.
-pub spec fn PrefixSet.has_no_better_cover(
-  self,
-  protected: PrefixSet,
-  limit: Int,
-  found: Cover,
-) -> Bool {
-  every rival: List<Prefix> {
-    if rival.size <= limit and @is_safely_covered_by(protected, rival) {
-      found.added.value() < @count_added_by(rival)
-        or (found.added.value() == @count_added_by(rival) and found.blocks.size <= rival.size)
-    }
-  }
-}
-
-// The same, among the rivals that keep to a longest length.
-pub spec fn PrefixSet.has_no_better_cover_within(
-  self,
-  protected: PrefixSet,
-  limit: Int,
-  longest: Int,
-  found: Cover,
-) -> Bool {
-  every rival: List<Prefix> {
-    if rival.size <= limit
-        and prefix.keep_to(rival, @width, longest)
-        and @is_safely_covered_by(protected, rival) {
-      found.added.value() < @count_added_by(rival)
-        or (found.added.value() == @count_added_by(rival) and found.blocks.size <= rival.size)
-    }
-  }
-}
-
-// Whether a block has some address of the set.
-pub spec fn PrefixSet.meets(self, block: Prefix) -> Bool {
-  any x in block.start()..block.end() { @holds(x) }
-}
-
-// Whether an address shares a block of this length with one of the set's.
-pub spec fn PrefixSet.forces_in(self, length: Int, x: Int) -> Bool {
-  any block: Prefix {
-    block.width == @width and block.length == length and block.holds(x) and @meets(block)
-  }
-}
-
-// Whether a length forces in some address of another set.
-pub spec fn PrefixSet.forces_in_any(self, length: Int, other: PrefixSet) -> Bool {
-  any x in 0..1 << 128 { other.holds(x) and @forces_in(length, x) }
-}
-
-// Whether an address is the lowest of those.
-pub spec fn PrefixSet.is_lowest_forced_in(
-  self,
-  length: Int,
-  other: PrefixSet,
-  lowest: Int,
-) -> Bool {
-  other.holds(lowest)
-    and @forces_in(length, lowest)
-    and every x in 0..lowest { not (other.holds(x) and @forces_in(length, x)) }
-}
-
-// Whether another set has just the addresses that a length forces in, which include the set's own.
-spec fn PrefixSet.widens_to(self, forced: PrefixSet, length: Int) -> Bool {
-  0 <= length <= @width
-    and forced.width == @width
-    and every x in 0..1 << 128 { forced.holds(x) == @forces_in(length, x) }
-    and every x in 0..1 << 128 {
-      if @holds(x) { forced.holds(x) }
-    }
-}
-
-// The number of addresses that are in some blocks and not in the set.
-pub spec fn PrefixSet.count_added_by(self, parts: [Prefix]) -> Int {
-  count_in(0, 1 << 128, x => prefix.holds(parts, x) and not @holds(x))
-}
-
-// Sets with the same addresses are equal, and list the same blocks.
-pub proof fn same_addresses_same_blocks(a: PrefixSet, b: PrefixSet) {
-  require a.width == b.width, every x in 0..1 << 128 { a.holds(x) == b.holds(x) }
-  claim a == b and a.blocks() == b.blocks()
-
-  ranges.canonical_is_unique(a.ranges, b.ranges)
-}
-
-// Equal sets have the same width and addresses, so `==` never hides a difference.
-pub proof fn equal_sets_same_addresses(a: PrefixSet, b: PrefixSet) {
-  require a == b
-  claim a.width == b.width and every member: Address {
-    if a.has(member) returns answer { b.has(member) returns answer } else { b.has(member) fails _ }
-  }
-
-  claim every x in 0..1 << 128 { a.holds(x) == b.holds(x) }
-}
-
-// No address slips between a set and its complement: both refuse it, or exactly one has it.
-pub proof fn one_side_has_it_or_both_refuse(set: PrefixSet, member: Address) {
-  claim if set.complement() returns rest {
-    (set.has(member) fails :too_wide(_, _) and rest.has(member) fails :too_wide(_, _))
-      or (set.has(member) returns inside and rest.has(member) returns outside and inside != outside)
-  }
-}
-
-// Prefixes are equal just if they have the same width and addresses. That's what makes two equal
-// lists of blocks the same blocks.
-pub proof fn equal_prefixes_same_addresses(a: Prefix, b: Prefix) {
-  claim (a == b) == (a.width == b.width and a.start() == b.start() and a.end() == b.end())
-}
-
-// A cover that's loaded back as a set lists the same blocks.
-pub proof fn cover_loads_back(set: PrefixSet, limit: Int) {
-  claim if set.cover(limit) returns found
-      and PrefixSet.of_prefixes(set.width, found.blocks) returns loaded
-      and loaded.blocks() returns listed {
-    listed == found.blocks
-  }
-
-  if set.cover(limit) returns found
-      and PrefixSet.of_prefixes(set.width, found.blocks) returns loaded
-      and loaded.blocks() returns listed {
-    blocks.merged_is_unique(set.width, listed, found.blocks)
-  }
-}
-
-// Whatever two limits a set is covered with, the cover that has more blocks adds fewer addresses.
-pub proof fn no_block_is_spent_for_nothing(set: PrefixSet, limit: Int, other_limit: Int) {
-  claim if set.cover(limit) returns longer
-      and set.cover(other_limit) returns shorter
-      and shorter.blocks.size < longer.blocks.size {
-    longer.added.value() < shorter.added.value()
-  }
-}
-
-// No list of ranges that holds just a set's addresses is shorter than the set's own.
-pub proof fn ranges_are_fewest(set: PrefixSet, rival: [Range]) {
-  require every x in 0..1 << 128 { ranges.holds(rival, x) == set.holds(x) }
-  claim set.ranges.size <= rival.size
-
-  ranges.canonical_is_fewest(set.ranges, rival)
-}
-
-// Where several covers are equally tight, how a set was built doesn't decide which one it gets.
-pub proof fn equal_sets_same_cover(a: PrefixSet, b: PrefixSet, limit: Int) {
-  require a == b
-  claim if a.cover(limit) returns first and b.cover(limit) returns second { first == second }
-}
-
-// With nothing protected, a protected cover is the very cover that `cover` gives.
-pub proof fn nothing_protected_same_cover(set: PrefixSet, protected: PrefixSet, limit: Int) {
-  require every x in 0..1 << 128 { not protected.holds(x) }
-  claim if set.cover(limit) returns plain and set.protected_cover(protected, limit) returns found {
-    found == plain
-  }
-
-  ranges.canonical_is_unique(protected.ranges, [])
-}
-
-// A budget's number of blocks is never refused as a limit, and gives the very same cover.
-pub proof fn budget_gives_a_protected_cover(set: PrefixSet, protected: PrefixSet, budget: Nat) {
-  claim if set.cover_within_budget(protected, budget) returns found {
-    found == set.protected_cover(protected, found.blocks.size)
-  }
-}
-
-// Each cover that takes a protected set also lists the same blocks when it's loaded back.
-pub proof fn safe_cover_loads_back(set: PrefixSet, protected: PrefixSet, found: Cover) {
-  require set.has_cover(protected, found)
-  claim if PrefixSet.of_prefixes(set.width, found.blocks) returns loaded
-      and loaded.blocks() returns listed {
-    listed == found.blocks
-  }
-
-  if PrefixSet.of_prefixes(set.width, found.blocks) returns loaded
-      and loaded.blocks() returns listed {
-    blocks.merged_is_unique(set.width, listed, found.blocks)
-  }
-}
-
-// How the two sets were built doesn't decide which cover they get, for a limit or for a budget.
-pub proof fn equal_inputs_same_safe_cover(
-  a: PrefixSet,
-  b: PrefixSet,
-  a_protected: PrefixSet,
-  b_protected: PrefixSet,
-  limit: Int,
-  budget: Nat,
-) {
-  require a == b, a_protected == b_protected
-  claim if a.protected_cover(a_protected, limit) returns first
-      and b.protected_cover(b_protected, limit) returns second {
-    first == second
-  }
-
-  claim if a.cover_within_budget(a_protected, budget) returns first
-      and b.cover_within_budget(b_protected, budget) returns second {
-    first == second
-  }
-}
-
-// The harm that protection is there to prevent: a rule of the firewall matches a partner's address.
-pub proof fn no_block_has_a_protected_address(
-  set: PrefixSet,
-  protected: PrefixSet,
-  limit: Int,
-  budget: Nat,
-  member: Address,
-  block: Prefix,
-) {
-  require protected.has(member) returns true, block.has(member) returns true
-  claim if set.protected_cover(protected, limit) returns found { not found.blocks.has(block) }
-  claim if set.cover_within_budget(protected, budget) returns found { not found.blocks.has(block) }
-}
-
-// A longest length of the whole width changes neither a protected cover nor its refusal.
-pub proof fn whole_width_changes_nothing(set: PrefixSet, protected: PrefixSet, limit: Int) {
-  claim if set.protected_cover(protected, limit) returns found {
-    set.cover_within_length(protected, limit, set.width) returns found
-  }
-
-  claim if set.protected_cover(protected, limit) fails refusal {
-    set.cover_within_length(protected, limit, set.width) fails refusal
-  }
-
-  if set.widened(set.width) returns forced { ranges.canonical_is_unique(forced.ranges, set.ranges) }
-}
-
-// The harm that a longest length is there to prevent: a router drops the longer blocks, and so lets
-// an entry through. Nor does keeping to the length ever block a partner.
-pub proof fn the_router_blocks_each_entry_and_no_partner(
-  set: PrefixSet,
-  protected: PrefixSet,
-  limit: Int,
-  longest: Int,
-  member: Address,
-) {
-  claim if set.cover_within_length(protected, limit, longest) returns found
-      and set.has(member) returns true {
-    any block in found.blocks { block.length <= longest and block.holds(member.value()) }
-  }
-
-  claim if set.cover_within_length(protected, limit, longest) returns found
-      and protected.has(member) returns true {
-    every block in found.blocks { not block.holds(member.value()) }
-  }
-}
-
-// A length is refused for a protected address only if no cover could keep to it, at any limit.
-pub proof fn no_cover_spares_a_neighbor(
-  set: PrefixSet,
-  protected: PrefixSet,
-  longest: Int,
-  rival: [Prefix],
-) {
-  require set.forces_in_any(longest, protected), prefix.keep_to(rival, set.width, longest)
-  claim not set.is_safely_covered_by(protected, rival)
-
-  cover_holds_what_is_forced_in(set, longest, rival)
-}
-
-// How the two sets were built doesn't decide which cover they get for a longest length either.
-pub proof fn equal_inputs_same_cover_within_length(
-  a: PrefixSet,
-  b: PrefixSet,
-  a_protected: PrefixSet,
-  b_protected: PrefixSet,
-  limit: Int,
-  longest: Int,
-) {
-  require a == b, a_protected == b_protected
-  claim if a.cover_within_length(a_protected, limit, longest) returns first
-      and b.cover_within_length(b_protected, limit, longest) returns second {
-    first == second
-  }
 }
