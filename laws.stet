@@ -47,24 +47,16 @@ pub proof fn ranges_are_fewest(set: PrefixSet, rival: [Range]) {
 
 // Every cover.
 
-// A cover that's loaded back as a set lists the same blocks.
-pub proof fn cover_loads_back(set: PrefixSet, limit: Int) {
-  claim if set.cover(limit) returns found
-      and PrefixSet.of_prefixes(set.width, found.blocks) returns loaded
-      and loaded.blocks() returns listed {
-    listed == found.blocks
-  }
-
-  if set.cover(limit) returns found
-      and PrefixSet.of_prefixes(set.width, found.blocks) returns loaded
-      and loaded.blocks() returns listed {
-    blocks.merged_is_unique(set.width, listed, found.blocks)
-  }
-}
-
-// Each cover that takes a protected set also lists the same blocks when it's loaded back.
-pub proof fn safe_cover_loads_back(set: PrefixSet, protected: PrefixSet, found: Cover) {
+// No fewer blocks could hold just a cover's addresses, and it lists the same blocks if it's loaded
+// back as a set.
+pub proof fn any_cover_loads_back(set: PrefixSet, protected: PrefixSet, found: Cover) {
   require set.has_cover(protected, found)
+  claim every rival: List<Prefix> {
+    if prefix.hold_the_same(rival, found.blocks) { found.blocks.size <= rival.size }
+  } by {
+    blocks.none_is_shorter(set.width, found.blocks, rival)
+  }
+
   claim if PrefixSet.of_prefixes(set.width, found.blocks) returns loaded
       and loaded.blocks() returns listed {
     listed == found.blocks
@@ -76,22 +68,18 @@ pub proof fn safe_cover_loads_back(set: PrefixSet, protected: PrefixSet, found: 
   }
 }
 
-// Where several covers are equally tight, how a set was built doesn't decide which one it gets.
-pub proof fn equal_sets_same_cover(a: PrefixSet, b: PrefixSet, limit: Int) {
-  require a == b
-  claim if a.cover(limit) returns first and b.cover(limit) returns second { first == second }
-}
-
-// How the two sets were built doesn't decide which cover they get, for a limit or for a budget.
-pub proof fn equal_inputs_same_safe_cover(
+// Where several covers are equally good, how the sets were built doesn't decide which one they get.
+pub proof fn equal_inputs_same_cover(
   a: PrefixSet,
   b: PrefixSet,
   a_protected: PrefixSet,
   b_protected: PrefixSet,
   limit: Int,
   budget: Nat,
+  longest: Int,
 ) {
   require a == b, a_protected == b_protected
+  claim if a.cover(limit) returns first and b.cover(limit) returns second { first == second }
   claim if a.protected_cover(a_protected, limit) returns first
       and b.protected_cover(b_protected, limit) returns second {
     first == second
@@ -101,18 +89,7 @@ pub proof fn equal_inputs_same_safe_cover(
       and b.cover_within_budget(b_protected, budget) returns second {
     first == second
   }
-}
 
-// How the two sets were built doesn't decide which cover they get for a longest length either.
-pub proof fn equal_inputs_same_cover_within_length(
-  a: PrefixSet,
-  b: PrefixSet,
-  a_protected: PrefixSet,
-  b_protected: PrefixSet,
-  limit: Int,
-  longest: Int,
-) {
-  require a == b, a_protected == b_protected
   claim if a.cover_within_length(a_protected, limit, longest) returns first
       and b.cover_within_length(b_protected, limit, longest) returns second {
     first == second

@@ -253,37 +253,12 @@ pub data Cover { blocks: List<Prefix>, added: Nat }
 //
 // For a set of n blocks, the time grows at most as n times the smaller of `limit` and `n - limit`.
 pub fn PrefixSet.cover(self, limit: Int) -> Cover fails Problem {
+  spec nothing = PrefixSet.empty(@width)
+
   claim succeeds == (limit >= 1 or (limit == 0 and @is_empty()))
   claim if fails { fails :limit_too_low(limit) }
-  claim if succeeds {
-    result.blocks.size <= limit
-      and prefix.are_in_order(result.blocks, @width)
-      and prefix.are_merged(result.blocks)
-      and @is_covered_by(result.blocks)
-  }
-
-  claim if succeeds { result.added.value() == @count_added_by(result.blocks) }
-  claim if succeeds {
-    every rival: List<Prefix> {
-      if rival.size <= limit and @is_covered_by(rival) {
-        result.added.value() <= @count_added_by(rival)
-      }
-    }
-  }
-
-  claim if succeeds {
-    every rival: List<Prefix> {
-      if @is_covered_by(rival) and @count_added_by(rival) <= result.added.value() {
-        result.blocks.size <= rival.size
-      }
-    }
-  }
-
-  claim if succeeds {
-    every rival: List<Prefix> {
-      if prefix.hold_the_same(rival, result.blocks) { result.blocks.size <= rival.size }
-    }
-  }
+  claim if succeeds { result.blocks.size <= limit and @has_cover(nothing, result) }
+  claim if succeeds { @has_no_better_cover(nothing, limit, result) }
 
   if limit < 0 or (limit == 0 and not @is_empty()) { fail :limit_too_low(limit) }
   exact = @blocks()

@@ -64,7 +64,7 @@ pub spec fn PrefixSet.is_least_limit(self, protected: PrefixSet, least: Int) -> 
 }
 
 // Whether a cover holds all of the set and no protected address, is in the form that `blocks` would
-// list, and says truly how many addresses it added.
+// list, and says truly how many addresses it added. All four calls claim this of their covers.
 pub spec fn PrefixSet.has_cover(self, protected: PrefixSet, found: Cover) -> Bool {
   @is_safely_covered_by(protected, found.blocks)
     and prefix.are_in_order(found.blocks, @width)
@@ -72,8 +72,13 @@ pub spec fn PrefixSet.has_cover(self, protected: PrefixSet, found: Cover) -> Boo
     and found.added.value() == @count_added_by(found.blocks)
 }
 
-// Whether each rival within a limit adds more addresses than a cover, or as many with no fewer
-// blocks.
+// Whether a rival adds more addresses than a cover, or as many with no fewer blocks.
+pub spec fn PrefixSet.is_no_better(self, rival: [Prefix], found: Cover) -> Bool {
+  found.added.value() < @count_added_by(rival)
+    or (found.added.value() == @count_added_by(rival) and found.blocks.size <= rival.size)
+}
+
+// Whether that's so of each rival that keeps to a limit and holds no protected address.
 pub spec fn PrefixSet.has_no_better_cover(
   self,
   protected: PrefixSet,
@@ -82,8 +87,7 @@ pub spec fn PrefixSet.has_no_better_cover(
 ) -> Bool {
   every rival: List<Prefix> {
     if rival.size <= limit and @is_safely_covered_by(protected, rival) {
-      found.added.value() < @count_added_by(rival)
-        or (found.added.value() == @count_added_by(rival) and found.blocks.size <= rival.size)
+      @is_no_better(rival, found)
     }
   }
 }
@@ -100,8 +104,7 @@ pub spec fn PrefixSet.has_no_better_cover_within(
     if rival.size <= limit
         and prefix.keep_to(rival, @width, longest)
         and @is_safely_covered_by(protected, rival) {
-      found.added.value() < @count_added_by(rival)
-        or (found.added.value() == @count_added_by(rival) and found.blocks.size <= rival.size)
+      @is_no_better(rival, found)
     }
   }
 }
