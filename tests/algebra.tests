@@ -1,8 +1,9 @@
 import prefixset { PrefixSet, Range, Width }
 import u128 { U128, wrap }
-import ./model { Run, from_members, members, model_of, range, small_width }
+import ./helpers { range }
+import ./model { Run, from_members, members, model_of, small_width }
 
-fn expect_model_answers(width: Width, a: [Bool], b: [Bool]) {
+fn expect_model_algebra(width: Width, a: [Bool], b: [Bool]) {
   (x, y) = (from_members(width, a), from_members(width, b))
   expect_set(x.union(y), width, at => a[at] or b[at])
   expect_set(x.intersection(y), width, at => a[at] and b[at])
@@ -22,7 +23,7 @@ fn expect_set(answer: PrefixSet, width: Width, is_member: fn(Int) -> Bool) {
 }
 
 test "the algebra agrees with the model" (a: List<Run>, b: List<Run>) {
-  expect_model_answers(small_width, model_of(a), model_of(b))
+  expect_model_algebra(small_width, model_of(a), model_of(b))
 }
 
 test "the algebra agrees with the model on every pair of sets of up to 2 bits" {
@@ -30,7 +31,7 @@ test "the algebra agrees with the model on every pair of sets of up to 2 bits" {
   size = 1 << width
   for a in 0..1 << size {
     for b in 0..1 << size {
-      expect_model_answers(width, model.bits(a, size), model.bits(b, size))
+      expect_model_algebra(width, model.bits(a, size), model.bits(b, size))
     }
   }
 }
@@ -72,7 +73,7 @@ test "the full set differs from all but its ends by just those two" {
   inner = model.wide_set([(wrap(1), u128.max_value.wrapping_sub(wrap(1)))])
   ends = full.symmetric_difference(inner)
   expect "{ends.count()}" == "2"
-  expect ends == model.wide_set([(u128.zero, u128.zero), (u128.max_value, u128.max_value)])
+  expect ends == helpers.both_ends()
   expect ends.is_subset_of(full) and not ends.is_subset_of(inner)
   expect not ends.overlaps(inner) and not inner.overlaps(ends)
 }

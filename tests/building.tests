@@ -2,7 +2,8 @@ import prefixset { Prefix, PrefixSet, Range }
 import sim
 import tasks
 import u128 { wrap }
-import ./model { Run, from_members, members, model_of, range, set_of, small_width }
+import ./helpers { range }
+import ./model { Run, from_members, members, model_of, set_of, small_width }
 
 test "ranges that overlap, nest or touch are joined" {
   parts = [range(20, 29), range(0, 9), range(3, 4), range(10, 12), range(14, 22), range(0, 9)]

@@ -1,7 +1,8 @@
 import big { Nat }
-import prefixset { Cover, Prefix, PrefixSet, Range, Width }
+import prefixset { Cover, Prefix, PrefixSet, Width }
 import u128 { U128, wrap }
-import ./model { Cost, Run, from_members, model_of, plain_lowest_costs, range, set_of, small_width }
+import ./helpers { range, shown }
+import ./model { Cost, Run, from_members, model_of, plain_lowest_costs, set_of, small_width }
 
 // Checks all that a cover promises, apart from being the tightest.
 fn checked_cover(set: PrefixSet, limit: Int) -> Cover {
@@ -89,23 +90,19 @@ test "a cover that fills both halves of a block takes it whole" {
   expect "{checked_cover(set, 2).blocks}" == "[0x00/5]"
 }
 
-fn shown_cover(set: PrefixSet, limit: Int) -> Text {
-  cover = checked_cover(set, limit)
-  "{cover.blocks} adds {cover.added}"
-}
-
 test "a block is spent only if it spares an address" {
   set = PrefixSet.of_ranges(4, [range(2, 7), range(9, 12), range(15, 15)])
-  expect shown_cover(set, 2) == "[0x0/0] adds 5"
-  expect shown_cover(set, 3) == "[0x2/3, 0x4/2, 0x8/1] adds 3"
-  expect shown_cover(set, 4) == "[0x2/3, 0x4/2, 0x8/1] adds 3"
-  expect shown_cover(set, 5) == "[0x2/3, 0x4/2, 0x8/2, 0xc/4, 0xf/4] adds 1"
+  expect shown(checked_cover(set, 2)) == "[0x0/0] adds 5"
+  expect shown(checked_cover(set, 3)) == "[0x2/3, 0x4/2, 0x8/1] adds 3"
+  expect shown(checked_cover(set, 4)) == "[0x2/3, 0x4/2, 0x8/1] adds 3"
+  expect shown(checked_cover(set, 5)) == "[0x2/3, 0x4/2, 0x8/2, 0xc/4, 0xf/4] adds 1"
 }
 
 test "several blocks go unspent, even at a limit just under the set's own number" {
   set = PrefixSet.of_ranges(5, [range(1, 3), range(5, 30)])
   for limit in 6..=8 {
-    expect shown_cover(set, limit) == "[0x01/5, 0x02/4, 0x05/5, 0x06/4, 0x08/2, 0x10/1] adds 1"
+    expect shown(checked_cover(set, limit))
+      == "[0x01/5, 0x02/4, 0x05/5, 0x06/4, 0x08/2, 0x10/1] adds 1"
   }
 
   expect set.blocks().size == 9
@@ -138,16 +135,13 @@ test "a limit that no cover can meet is refused" {
 }
 
 test "the two ends of the widest space are covered by all of it" {
-  ends = [Range.new(u128.zero, u128.zero), Range.new(u128.max_value, u128.max_value)]
-  cover = checked_cover(PrefixSet.of_ranges(128, ends), 1)
+  cover = checked_cover(helpers.both_ends(), 1)
   expect cover.blocks == [Prefix.new(128, u128.zero, 0)]
   expect "{cover.added}" == "340282366920938463463374607431768211454"
 }
 
-// No proof covers the stack, so this makes the cover's recursion as deep as it can be.
 test "a set that forks at each of 128 bits is covered" {
-  singles = List.filled_by(128, bit => Prefix.new(128, wrap(1).shl(bit), 128))
-  set = PrefixSet.of_prefixes(128, singles)
+  (set, singles) = (helpers.forking_at_each_bit(), helpers.powers_of_two())
   for limit in 1..128 {
     // The cheapest way to save blocks is to join the lowest addresses.
     joined = 129 - limit

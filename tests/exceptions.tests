@@ -4,7 +4,8 @@
 import prefixset { PrefixSet }
 import random
 import u128 { U128 }
-import ./model { nat }
+import ./helpers { nat }
+import ./model
 
 data Exception { address: U128, is_protected: Bool }
 
@@ -29,17 +30,17 @@ fn plain_fewest_blocks(exceptions: [Exception], bits: Int) -> List<Int> {
   fewest
 }
 
-fn set_of(exceptions: [Exception]) -> PrefixSet {
+fn addresses_of(exceptions: [Exception]) -> PrefixSet {
   model.wide_set(exceptions.map(exception => (exception.address, exception.address)))
 }
 
 // Compares the covers for some budget, and for a limit just under its answer, with the model.
-fn expect_model_answers(take exceptions: List<Exception>, budget: Size) {
+fn expect_model_budget_and_limit(take exceptions: List<Exception>, budget: Size) {
   var sorted = exceptions
   sorted.sort_with((a, b) => a.address < b.address)
   sorted.dedup_by(exception => exception.address)
-  set = set_of(sorted).complement()
-  protected = set_of(sorted.filter(exception => exception.is_protected))
+  set = addresses_of(sorted).complement()
+  protected = addresses_of(sorted.filter(exception => exception.is_protected))
   fewest = plain_fewest_blocks(sorted, 128)
   blocks = fewest[min(budget, sorted.size)]
   cover = set.cover_within_budget(protected, nat(budget))
@@ -53,7 +54,7 @@ fn expect_model_answers(take exceptions: List<Exception>, budget: Size) {
 }
 
 test "a few exceptions get the model's answers" (exceptions: [Exception; 6], budget: u8) {
-  expect_model_answers(exceptions, Int(budget) % 8)
+  expect_model_budget_and_limit(exceptions, Int(budget) % 8)
 }
 
 // Each of these would run out of time if its work grew as the square of the set's blocks.
@@ -66,5 +67,5 @@ test "hundreds of exceptions are quick to cover, wherever they lie" {
     is_protected: at < protected,
   })
 
-  expect_model_answers(exceptions, count / 3)
+  expect_model_budget_and_limit(exceptions, count / 3)
 }

@@ -1,11 +1,10 @@
 // No claim covers time, so these check how it grows. A test fails if it takes too many steps, and
 // each of these is large enough that it would if its work grew as the square of the set's size.
 
-import big { Nat }
 import prefixset { Cover, Prefix, PrefixSet }
 import random
 import u128 { wrap }
-import ./model { range }
+import ./helpers { addresses, nat, range }
 
 const size = 300_000
 
@@ -48,7 +47,7 @@ test "a few ranges are quick to compare with a large set, whichever way round" {
   var rng = random.new(1)
   for _ in 0..10_000 {
     picks = List.filled_by(1 + rng.below(4), _ => rng.below(3 * size))
-    few = model.addresses(32, picks)
+    few = addresses(32, picks)
     (overlaps, is_inside) = (picks.any(pick => pick % 3 == 0), picks.all(pick => pick % 3 == 0))
     expect few.overlaps(set) == overlaps and set.overlaps(few) == overlaps
     expect few.is_subset_of(set) == is_inside and not set.is_subset_of(few)
@@ -70,17 +69,15 @@ test "a large set is quick to cover with nearly all of its blocks" {
   expect "{spaced(0).cover(size - 1).added}" == "2"
 }
 
-fn just(address: Int) -> PrefixSet { PrefixSet.of_ranges(32, [range(address, address)]) }
-
 test "a large set's least limit is quick to find" {
   set = spaced(0)
-  expect set.least_limit(just(1)) == 20
+  expect set.least_limit(addresses(32, [1])) == 20
   expect set.least_limit(set.complement()) == size
 }
 
 test "a large set's protected cover is quick with very few blocks, or nearly all" {
   (limit, added) = each((20, 748_571), (size - 1, 2))
-  expect "{spaced(0).protected_cover(just(1), limit).added}" == "{added}"
+  expect "{spaced(0).protected_cover(addresses(32, [1]), limit).added}" == "{added}"
 }
 
 test "protected addresses cost by their ranges, and not by their blocks" {
@@ -99,18 +96,18 @@ test "protected addresses cost by their ranges, and not by their blocks" {
 
 test "a budget is quick if it gives very few blocks, or nearly all" {
   (budget, blocks, added) = each((617_499, 21, 617_499), (617_498, 22, 617_496), (2, size - 1, 2))
-  cover = spaced(0).cover_within_budget(just(1), Nat.from_u64(u64(budget)))
+  cover = spaced(0).cover_within_budget(addresses(32, [1]), nat(budget))
   expect cover.blocks.size == blocks and "{cover.added}" == "{added}"
 }
 
 test "a small budget is quick even if the least limit is half of the set's blocks" {
   protected = spaced(1).intersection(PrefixSet.of_ranges(32, [range(0, 3 * size / 2)]))
-  expect spaced(0).cover_within_budget(protected, Nat.from_u64(2)).blocks.size == size - 1
+  expect spaced(0).cover_within_budget(protected, nat(2)).blocks.size == size - 1
 }
 
 // Each address is in every third block of length 24, and the block after the first is protected.
 fn cover_within_24(limit: Int) -> Cover {
-  set = model.addresses(32, List.filled_by(size, at => 768 * at))
+  set = addresses(32, List.filled_by(size, at => 768 * at))
   set.cover_within_length(PrefixSet.of_ranges(32, [range(256, 511)]), limit, 24)
 }
 

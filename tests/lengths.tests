@@ -2,8 +2,8 @@
 
 import prefixset { Cover, Prefix, PrefixSet, Width }
 import u128 { U128, wrap }
-import ./helpers { message }
-import ./model { Run, Small, addresses, from_members, nat, range, shown, small_width }
+import ./helpers { addresses, message, nat, range, shown }
+import ./model { Run, Small, from_members, small_width }
 
 // Checks all that such a cover promises, apart from being the tightest.
 fn checked_cover(set: PrefixSet, protected: PrefixSet, limit: Int, longest: Int) -> Cover {
@@ -105,12 +105,8 @@ test "a length gives as good a cover wherever the set lies in 128 bits" (
   }
 }
 
-// No proof covers the stack, so this makes the recursion as deep as it can be.
 test "a set that forks at each of 128 bits keeps to a length" {
-  set = PrefixSet.of_prefixes(
-    128,
-    List.filled_by(128, bit => Prefix.new(128, wrap(1).shl(bit), 128)),
-  )
+  set = helpers.forking_at_each_bit()
   (longest, added) = each((128, 2), (127, 128))
   expect checked_cover(set, PrefixSet.empty(128), 127, longest).added == nat(added)
 }
@@ -132,12 +128,7 @@ test "a cover within a length is tighter than one that's widened afterward" {
 }
 
 test "an IPv4 blocklist keeps to /24 and spares its partners" {
-  set = PrefixSet.of_ranges(32, [
-    range(0xc000_0200, 0xc000_025f),
-    range(0xc633_6403, 0xc633_640e),
-    range(0xcb00_7108, 0xcb00_710f),
-  ])
-
+  set = helpers.ipv4_blocklist()
   partners = PrefixSet.of_prefixes(32, [
     Prefix.new(32, wrap(0xc000_0300), 24),
     Prefix.new(32, wrap(0xc800_0000), 8),
@@ -172,7 +163,7 @@ test "the one address of width 0 keeps to a length of 0" {
 }
 
 test "a length can force in nearly all of the widest space" {
-  set = model.wide_set([(u128.zero, u128.zero), (u128.max_value, u128.max_value)])
+  set = helpers.both_ends()
   (nothing, whole) = (PrefixSet.empty(128), Prefix.new(128, u128.zero, 0))
   ends = checked_cover(set, nothing, 2, 48)
   expect ends.blocks == [Prefix.new(128, u128.zero, 48), Prefix.containing(128, u128.max_value, 48)]

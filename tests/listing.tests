@@ -1,6 +1,7 @@
 import prefixset { Prefix, PrefixSet, Range, Width }
 import u128 { U128, wrap }
-import ./model { Run, from_members, model_of, range, set_of, small_width }
+import ./helpers { range }
+import ./model { Run, from_members, model_of, set_of, small_width }
 
 // The plain way to list blocks: take a block if it's full, and otherwise try its halves.
 fn plain_blocks(width: Width, members: [Bool], first: Int = 0, length: Int = 0) -> List<Prefix> {

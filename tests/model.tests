@@ -1,8 +1,8 @@
 // A plain model of a set: a list with a Bool for each address of a small space.
 
-import big { Nat }
-import prefixset { Cover, Prefix, PrefixSet, Range }
+import prefixset { Prefix, PrefixSet, Range }
 import u128 { U128, wrap }
+import ./helpers { range }
 
 pub const small_width = 6
 pub const small_size = 64
@@ -11,16 +11,6 @@ pub type Small = Int where 0 <= it < small_size
 
 // A generated range, which is kept short so that a set has many gaps.
 pub data Run { start: Small, extra: u8 }
-
-pub fn range(first: Int, last: Int) -> Range { Range { first: wrap(first), last: wrap(last) } }
-
-pub fn addresses(width: prefixset.Width, members: [Int]) -> PrefixSet {
-  PrefixSet.of_ranges(width, members.map(member => range(member, member)))
-}
-
-pub fn shown(cover: Cover) -> Text { "{cover.blocks} adds {cover.added}" }
-
-pub fn nat(count: Int) -> Nat { Nat.from_u64(u64(count)) }
 
 fn Run.end(self) -> Int { min(@start + Int(@extra) % 6, small_size - 1) }
 

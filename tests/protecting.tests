@@ -4,9 +4,8 @@ import big { Nat }
 import prefixset { Cover, Prefix, PrefixSet, Range, Width }
 import random
 import u128 { U128, wrap }
-import ./model {
-  Run, Small, addresses, from_members, model_of, nat, plain_lowest_costs, range, shown, small_width,
-}
+import ./helpers { addresses, nat, range, shown }
+import ./model { Run, Small, from_members, model_of, plain_lowest_costs, small_width }
 
 // Checks all that a protected cover promises, apart from being the tightest.
 fn checked_cover(set: PrefixSet, protected: PrefixSet, limit: Int) -> Cover {
@@ -130,12 +129,7 @@ test "a set whose complement is protected needs all of its own blocks" {
 }
 
 test "an IPv4 blocklist spares a partner's network" {
-  set = PrefixSet.of_ranges(32, [
-    range(0xc000_0200, 0xc000_025f),
-    range(0xc633_6403, 0xc633_640e),
-    range(0xcb00_7108, 0xcb00_710f),
-  ])
-
+  set = helpers.ipv4_blocklist()
   partner = PrefixSet.of_prefixes(32, [Prefix.new(32, wrap(0xc000_0260), 27)])
   expect set.least_limit(partner) == 4
   sparing = "[0xc0000200/26, 0xc0000240/27, 0xc6336400/28, 0xcb007108/29] adds 4"
@@ -183,7 +177,7 @@ test "a budget just short of the whole space keeps the blocks on either side of 
 }
 
 test "a budget can be as large as the widest space, or larger" {
-  set = model.wide_set([(u128.zero, u128.zero), (u128.max_value, u128.max_value)])
+  set = helpers.both_ends()
   (nothing, middle) = (PrefixSet.empty(128), wrap(1).shl(127))
   gap = Nat.from_limbs([0xffff_ffff_ffff_fffe, 0xffff_ffff_ffff_ffff])
   one_less = Nat.from_limbs([0xffff_ffff_ffff_fffd, 0xffff_ffff_ffff_ffff])
@@ -196,13 +190,11 @@ test "a budget can be as large as the widest space, or larger" {
   expect set.cover_within_budget(model.wide_set([(middle, middle)]), huge) == exact
 }
 
-// No proof covers the stack, so this makes the recursion as deep as it can be.
 test "a protected address splits a set that forks at each of 128 bits" {
-  singles = List.filled_by(128, bit => Prefix.new(128, wrap(1).shl(bit), 128))
-  (set, protected) = (PrefixSet.of_prefixes(128, singles), addresses(128, [5]))
+  (set, protected) = (helpers.forking_at_each_bit(), addresses(128, [5]))
   expect set.least_limit(protected) == 127
   expect checked_cover(set, protected, 127).blocks
-    == [Prefix.new(128, u128.zero, 126)] + singles[2..]
+    == [Prefix.new(128, u128.zero, 126)] + helpers.powers_of_two()[2..]
   expect set.cover_within_budget(protected, nat(2)) == set.protected_cover(protected, 127)
 }
 

@@ -3,8 +3,7 @@
 import big { Nat }
 import prefixset { Prefix, PrefixSet, Range }
 import u128 { wrap }
-import ./helpers { message }
-import ./model { range }
+import ./helpers { addresses, message, nat, range }
 
 test "an address that's too wide is named with the width" {
   expected = "the address 300 doesn't fit in 8 bits"
@@ -81,16 +80,15 @@ test "the lowest address that's both in the set and protected is named" {
 }
 
 test "a budget of any size is refused for the same protected addresses" {
-  (set, budget) =
-    (PrefixSet.of_ranges(8, [range(16, 31), range(33, 38)]), model.nat(each(0, 1, 1_000)))
-  expect message(() => set.cover_within_budget(model.addresses(8, [34]), budget))
+  (set, budget) = (PrefixSet.of_ranges(8, [range(16, 31), range(33, 38)]), nat(each(0, 1, 1_000)))
+  expect message(() => set.cover_within_budget(addresses(8, [34]), budget))
     == "the address 34 is both in the set and protected"
   expect message(() => set.cover_within_budget(PrefixSet.empty(9), budget))
     == "expected a width of 8 bits, but found 9"
 }
 
 test "a protected address of the set is found beyond a protected range that's clear of it" {
-  set = model.addresses(12, List.filled_by(1_000, at => 3 * at))
+  set = addresses(12, List.filled_by(1_000, at => 3 * at))
   (clear, clashing) = (range(1_000, 1_001), range(2_000, 2_004))
   expect message(() => set.least_limit(PrefixSet.of_ranges(12, [clear, clashing])))
     == "the address 2001 is both in the set and protected"
@@ -128,14 +126,14 @@ test "a bad longest length is refused before anything else, even for an empty se
 }
 
 test "the lowest protected address that a length forces in is named, whatever the limit" {
-  (set, protected) = (model.addresses(4, [0, 11]), model.addresses(4, [5, 9, 10]))
+  (set, protected) = (addresses(4, [0, 11]), addresses(4, [5, 9, 10]))
   limit = each(-1, 1, 100)
   expect message(() => set.cover_within_length(protected, limit, 2))
     == "the address 9 is protected, but shares a block of length 2 with the set"
 }
 
 test "a protected address of the set is named before a lower one that a length forces in" {
-  (set, protected) = (model.addresses(4, [0, 11]), model.addresses(4, [1, 11]))
+  (set, protected) = (addresses(4, [0, 11]), addresses(4, [1, 11]))
   expect message(() => set.cover_within_length(protected, 2, 2))
     == "the address 11 is both in the set and protected"
 }
