@@ -1,43 +1,16 @@
 import big { Nat }
-import prefixset { Cover, Prefix, PrefixSet, Width }
+import prefixset { Cover, Prefix, PrefixSet }
 import u128 { U128, wrap }
+import ./cover_checks { checked_cover, expect_cost, expect_model_covers }
 import ./helpers { range, shown }
-import ./model { Cost, Run, from_members, model_of, plain_lowest_costs, set_of, small_width }
-
-// Checks all that a cover promises, apart from being the tightest.
-fn checked_cover(set: PrefixSet, limit: Int) -> Cover {
-  cover = set.cover(limit)
-  covered = PrefixSet.of_prefixes(set.width, cover.blocks)
-  expect cover.blocks.size <= limit
-  expect set.is_subset_of(covered)
-  expect set.count().add(cover.added) == covered.count()
-  expect cover.blocks == covered.blocks()
-  cover
-}
-
-fn expect_cost(cover: Cover, cost: Cost) {
-  expect cover.added == Nat.from_u64(u64(cost.added))
-  expect cover.blocks.size == cost.blocks
-}
-
-fn expect_model_covers(width: Width, members: [Bool]) {
-  set = from_members(width, members)
-  none_protected = List.filled(members.size, false)
-  for limit, lowest in plain_lowest_costs(members, none_protected, set.blocks().size + 1) {
-    if lowest is some(cost) {
-      expect_cost(checked_cover(set, limit), cost)
-    } else {
-      expect set.cover(limit) fails :limit_too_low(0)
-    }
-  }
-}
+import ./model { Cost, Run, from_members, model_of, set_of, small_width }
 
 test "a cover adds as few as the model does, at every limit" (runs: List<Run>) {
   expect_model_covers(small_width, model_of(runs))
 }
 
 test "scattered addresses are covered as tightly as in the model" (a: u64, b: u64) {
-  expect_model_covers(small_width, List.filled_by(64, at => (((a & ~b) >> at) & 1) == 1))
+  expect_model_covers(small_width, model.scattered(a, b))
 }
 
 // A cover that breaks its ties wrongly can pass on every 3-bit set.

@@ -42,6 +42,16 @@ pub fn bits(pattern: Int, size: Size) -> List<Bool> {
   List.filled_by(size, at => ((pattern >> at) & 1) == 1)
 }
 
+// About a quarter of the small space, given two generated numbers.
+pub fn scattered(a: u64, b: u64) -> List<Bool> {
+  List.filled_by(small_size, at => (((a & ~b) >> at) & 1) == 1)
+}
+
+// The addresses of `wanted` that can be protected, since they aren't in the set.
+pub fn outside(members: [Bool], wanted: [Bool]) -> List<Bool> {
+  List.filled_by(members.size, at => wanted[at] and not members[at])
+}
+
 // A 128-bit space is too large for a list of Bools. Its model is the ends of some ranges, with each
 // pair in either order.
 pub fn wide_has(ends: [(U128, U128)], at: U128) -> Bool {
@@ -101,4 +111,15 @@ pub fn plain_lowest_costs(
   }
 
   lowest
+}
+
+// Lists the protected addresses that share a block of some size with a member.
+pub fn plain_neighbors(members: [Bool], protected: [Bool], block_size: Size) -> List<Int> {
+  var neighbors = List<Int>()
+  for at, is_protected in protected {
+    start = at - at % block_size
+    if is_protected and members[start..start + block_size].has(true) { neighbors.push(at) }
+  }
+
+  neighbors
 }

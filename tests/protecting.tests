@@ -4,36 +4,16 @@ import big { Nat }
 import prefixset { Cover, Prefix, PrefixSet, Range, Width }
 import random
 import u128 { U128, wrap }
+import ./cover_checks { checked_cover, expect_model_covers }
 import ./helpers { addresses, nat, range, shown }
 import ./model { Run, Small, from_members, model_of, plain_lowest_costs, small_width }
 
-// Checks all that a protected cover promises, apart from being the tightest.
-fn checked_cover(set: PrefixSet, protected: PrefixSet, limit: Int) -> Cover {
-  cover = set.protected_cover(protected, limit)
-  covered = PrefixSet.of_prefixes(set.width, cover.blocks)
-  expect cover.blocks.size <= limit
-  expect set.is_subset_of(covered) and not covered.overlaps(protected)
-  expect set.count().add(cover.added) == covered.count()
-  expect cover.blocks == covered.blocks()
-  cover
-}
-
 // Compares each call with the model. It protects the addresses of `wanted` that aren't in the set.
 fn expect_model_answers(width: Width, members: [Bool], wanted: [Bool]) {
-  outside = List.filled_by(members.size, at => wanted[at] and not members[at])
+  outside = model.outside(members, wanted)
   (set, protected) = (from_members(width, members), from_members(width, outside))
+  expect_model_covers(width, members, outside)
   costs = plain_lowest_costs(members, outside, set.blocks().size + 1)
-  least = costs.find_where(cost => cost is not none) else panic("a set's own blocks cover it")
-  expect set.least_limit(protected) == least
-  for limit, lowest in costs {
-    if lowest is some(cost) {
-      cover = checked_cover(set, protected, limit)
-      expect cover.added == nat(cost.added) and cover.blocks.size == cost.blocks
-    } else {
-      expect set.protected_cover(protected, limit) fails :below_least_limit(limit, least)
-    }
-  }
-
   for budget in 0..=members.count(is_member => not is_member) {
     fewest = costs.find_where(lowest => lowest is some(cost) and cost.added <= budget)
     cover = set.cover_within_budget(protected, nat(budget))
@@ -56,7 +36,7 @@ test "ranges get the model's answers" (runs: List<Run>, wanted: List<Run>) {
 }
 
 test "scattered addresses get the model's answers" (a: u64, b: u64, wanted: [Small; 3]) {
-  members = List.filled_by(64, at => (((a & ~b) >> at) & 1) == 1)
+  members = model.scattered(a, b)
   expect_model_answers(small_width, members, List.filled_by(64, at => wanted.has(at)))
 }
 
@@ -99,7 +79,7 @@ test "the answers are as good wherever the sets lie in 128 bits" (
   least = set.least_limit(protected)
   expect least == small.least_limit(small_protected)
   for limit in least..small.blocks().size {
-    cover = checked_cover(set, protected, limit)
+    cover = checked_cover(set, limit, protected)
     original = small.protected_cover(small_protected, limit)
     expect cover.added == original.added.shl(scale) and cover.blocks.size == original.blocks.size
     expect set.cover_within_budget(protected, cover.added).blocks.size == cover.blocks.size
@@ -109,15 +89,15 @@ test "the answers are as good wherever the sets lie in 128 bits" (
 test "a protected address between two blocks keeps them apart" {
   (set, protected) = (addresses(4, [0, 2, 3, 8, 11]), addresses(4, [1]))
   expect set.least_limit(PrefixSet.empty(4)) == 1
-  expect shown(checked_cover(set, PrefixSet.empty(4), 3)) == "[0x0/2, 0x8/4, 0xb/4] adds 1"
+  expect shown(checked_cover(set, 3, PrefixSet.empty(4))) == "[0x0/2, 0x8/4, 0xb/4] adds 1"
   expect set.least_limit(protected) == 3
-  expect shown(checked_cover(set, protected, 3)) == "[0x0/4, 0x2/3, 0x8/2] adds 2"
+  expect shown(checked_cover(set, 3, protected)) == "[0x0/4, 0x2/3, 0x8/2] adds 2"
 }
 
 test "a protected address beyond the whole set still splits its cover" {
   (set, protected) = (addresses(4, [0, 2, 3, 8, 11]), addresses(4, [15]))
   expect set.least_limit(protected) == 2
-  expect shown(checked_cover(set, protected, 2)) == "[0x0/2, 0x8/2] adds 3"
+  expect shown(checked_cover(set, 2, protected)) == "[0x0/2, 0x8/2] adds 3"
   expect shown(set.cover_within_budget(protected, nat(100))) == "[0x0/2, 0x8/2] adds 3"
 }
 
@@ -133,7 +113,7 @@ test "an IPv4 blocklist spares a partner's network" {
   partner = PrefixSet.of_prefixes(32, [Prefix.new(32, wrap(0xc000_0260), 27)])
   expect set.least_limit(partner) == 4
   sparing = "[0xc0000200/26, 0xc0000240/27, 0xc6336400/28, 0xcb007108/29] adds 4"
-  for limit in [4, 5] { expect shown(checked_cover(set, partner, limit)) == sparing }
+  for limit in [4, 5] { expect shown(checked_cover(set, limit, partner)) == sparing }
   expect shown(set.cover_within_budget(partner, nat(36))) == sparing
   expect shown(set.cover_within_budget(PrefixSet.empty(32), nat(36)))
     == "[0xc0000200/25, 0xc6336400/28, 0xcb007108/29] adds 36"
@@ -143,7 +123,7 @@ test "a protected cover spends a block only if it spares an address" {
   (set, protected) = (PrefixSet.of_ranges(5, [range(1, 3), range(5, 30)]), addresses(5, [31]))
   expected = "[0x00/1, 0x10/2, 0x18/3, 0x1c/4, 0x1e/5] adds 2"
   for limit in 5..=7 {
-    expect shown(checked_cover(set, protected, limit)) == expected
+    expect shown(checked_cover(set, limit, protected)) == expected
   }
 
   expect shown(set.cover_within_budget(protected, nat(3))) == expected
@@ -193,7 +173,7 @@ test "a budget can be as large as the widest space, or larger" {
 test "a protected address splits a set that forks at each of 128 bits" {
   (set, protected) = (helpers.forking_at_each_bit(), addresses(128, [5]))
   expect set.least_limit(protected) == 127
-  expect checked_cover(set, protected, 127).blocks
+  expect checked_cover(set, 127, protected).blocks
     == [Prefix.new(128, u128.zero, 126)] + helpers.powers_of_two()[2..]
   expect set.cover_within_budget(protected, nat(2)) == set.protected_cover(protected, 127)
 }
@@ -201,7 +181,7 @@ test "a protected address splits a set that forks at each of 128 bits" {
 test "an empty set needs no blocks, even if every address is protected" {
   (set, protected) = (PrefixSet.empty(8), PrefixSet.full(8))
   expect set.least_limit(protected) == 0
-  expect shown(checked_cover(set, protected, 0)) == "[] adds 0"
+  expect shown(checked_cover(set, 0, protected)) == "[] adds 0"
   expect shown(set.cover_within_budget(protected, nat(each(0, 1, 1000)))) == "[] adds 0"
 }
 
