@@ -27,19 +27,6 @@ test "a set reaches both ends of the widest space" {
   expect set.has(u128.zero) and set.has(u128.max_value)
 }
 
-test "a set has no address outside its width" {
-  expect PrefixSet.full(8).has(wrap(255))
-  expect PrefixSet.full(8).has(wrap(256)) fails :too_wide(_, 8)
-  expect PrefixSet.empty(8) != PrefixSet.empty(9)
-}
-
-test "a negative 64-bit key is an address only once it's made unsigned" {
-  key = each(Int.min_value(), -5, -1)
-  expect PrefixSet.full(64).has(wrap(key)) fails :too_wide(_, 64)
-  expect Prefix.new(64, wrap(key), 64) fails :too_wide(_, 64)
-  expect PrefixSet.full(64).has(wrap(u64.wrap(key)))
-}
-
 test "parts that don't fit the set are refused" {
   expect Range.new(wrap(5), wrap(4)) fails :backwards(_, _)
   expect Range.new(wrap(5), wrap(5)) == range(5, 5)

@@ -32,6 +32,10 @@ test "prefixes of up to 4 bits are equal only if they have the same width and ad
   }
 }
 
+test "empty sets of different widths aren't equal" {
+  expect PrefixSet.empty(8) != PrefixSet.empty(9)
+}
+
 test "one address makes two 128-bit sets differ" (ends: List<(U128, U128)>, address: U128) {
   set = model.wide_set(ends)
   expect set.symmetric_difference(model.wide_set([(address, address)])) != set

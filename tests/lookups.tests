@@ -2,6 +2,7 @@
 
 import prefixset { Prefix, PrefixSet, Width }
 import u128 { U128, wrap }
+import ./helpers { message }
 
 test "even an empty set refuses an address that's too wide" {
   (full, empty) = (PrefixSet.full(8), PrefixSet.empty(8))
@@ -25,4 +26,23 @@ test "each bit beyond the width is refused" {
     expect PrefixSet.empty(width).has(address) fails :too_wide(address, width)
     expect Prefix.new(width, u128.zero, 0).has(address) fails :too_wide(address, width)
   }
+}
+
+test "a negative 64-bit key is an address only once it's made unsigned" {
+  key = each(Int.min_value(), -5, -1)
+  expect PrefixSet.full(64).has(wrap(key)) fails :too_wide(_, 64)
+  expect Prefix.new(64, wrap(key), 64) fails :too_wide(_, 64)
+  expect PrefixSet.full(64).has(wrap(u64.wrap(key)))
+}
+
+test "an IPv4 blocklist refuses an address in its IPv4-mapped form" {
+  block = Prefix.new(32, wrap(0x0a00_0000), 8)
+  set = PrefixSet.of_prefixes(32, [block])
+  (plain, mapped) = (wrap(0x0a01_0203), wrap(0xffff_0a01_0203))
+  expect block.has(plain) and set.has(plain) and not set.complement().has(plain)
+
+  expected = "the address 281470849581571 doesn't fit in 32 bits"
+  expect message(() => block.has(mapped)) == expected
+  expect message(() => set.has(mapped)) == expected
+  expect message(() => set.complement().has(mapped)) == expected
 }

@@ -12,18 +12,6 @@ test "an address that's too wide is named with the width" {
   expect message(() => PrefixSet.of_ranges(8, [range(1, 2), range(250, 300)])) == expected
 }
 
-test "an IPv4 blocklist refuses an address in its IPv4-mapped form" {
-  block = Prefix.new(32, wrap(0x0a00_0000), 8)
-  set = PrefixSet.of_prefixes(32, [block])
-  (plain, mapped) = (wrap(0x0a01_0203), wrap(0xffff_0a01_0203))
-  expect block.has(plain) and set.has(plain) and not set.complement().has(plain)
-
-  expected = "the address 281470849581571 doesn't fit in 32 bits"
-  expect message(() => block.has(mapped)) == expected
-  expect message(() => set.has(mapped)) == expected
-  expect message(() => set.complement().has(mapped)) == expected
-}
-
 test "a message gives all 128 bits of an address" {
   expect message(() => Prefix.new(127, u128.max_value, 127))
     == "the address 340282366920938463463374607431768211455 doesn't fit in 127 bits"
