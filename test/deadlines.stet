@@ -51,14 +51,16 @@ fn check_budget(set: PrefixSet, protected: PrefixSet, budget: u64, blocks: Size,
   check_cover(job, blocks, added, () => set.cover_within_budget(protected, Nat.from_u64(budget)))
 }
 
-fn exceptions(count: Size) -> PrefixSet {
+// Single addresses from all over 128 bits. A smaller count gives a subset of a larger one.
+fn scattered(count: Size) -> PrefixSet {
   step = U128 { high: 0x9e37_79b9_7f4a_7c15, low: 0xf39c_c060_5ced_c835 }
   singles = List.filled_by(count, at => Prefix.new(128, wrap(at + 1).wrapping_mul(step), 128))
   PrefixSet.of_prefixes(128, singles)
 }
 
 fn check_exceptions() {
-  (set, nothing, twenty) = (exceptions(2_000).complement(), exceptions(0), exceptions(20))
+  set = scattered(2_000).complement()
+  (nothing, twenty) = (PrefixSet.empty(128), scattered(20))
   if set.blocks().size != 233_803 { panic("wrong: the blocks around the exceptions") }
   check_budget(set, nothing, budget: 10, blocks: 232_633, added: 10)
   check_budget(set, nothing, budget: 100, blocks: 222_102, added: 100)
@@ -91,11 +93,12 @@ fn check_budgets_of_zero() {
     Range.new(start.bit_or(wrap(1)), start.bit_or(u128.max_value.shr(18)))
   }))
 
-  (nothing, singles, rest) = (exceptions(0), exceptions(1_000_000), exceptions(20_000).complement())
+  nothing = PrefixSet.empty(128)
+  (singles, rest) = (scattered(1_000_000), scattered(20_000).complement())
   check_budget_of_zero("long ranges", long, nothing, 11_000_000)
   check_budget_of_zero("long ranges, with the rest protected", long, long.complement(), 11_000_000)
   check_budget_of_zero("scattered addresses", singles, nothing, 1_000_000)
-  check_budget_of_zero("a complement", rest, exceptions(20), rest.blocks().size)
+  check_budget_of_zero("a complement", rest, scattered(20), rest.blocks().size)
 }
 
 fn main() {

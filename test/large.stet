@@ -1,6 +1,6 @@
 // Times the package on sets of scattered addresses, and checks that its answers fit together.
 
-import prefixset { Prefix, PrefixSet, Width }
+import prefixset { Cover, Prefix, PrefixSet, Width }
 import random
 import u128 { U128 }
 
@@ -39,31 +39,41 @@ fn time_algebra(width: Width, count: Size) {
   check(PrefixSet.of_prefixes(width, blocks) == a, "the blocks")
 }
 
-fn time_cover(width: Width, count: Size, limit: Size) {
-  set = PrefixSet.of_prefixes(width, scattered(width, count, 3))
-  Console.print("{set.blocks().size} blocks of {width} bits")
-  cover = timed("cover with {limit}", () => set.cover(limit))
-  covered = PrefixSet.of_prefixes(width, cover.blocks)
-  check(cover.blocks.size <= limit and set.is_subset_of(covered), "the cover")
+// Builds the scattered set that a cover is timed on, and says how large it is.
+fn set_to_cover(count: Size, protected: PrefixSet) -> PrefixSet {
+  width = protected.width
+  set = PrefixSet.of_prefixes(width, scattered(width, count, 3)).difference(protected)
+  Console.print(
+    "{set.blocks().size} blocks of {width} bits, with {protected.ranges.size} protected ranges"
+  )
+  set
+}
+
+// Checks all that any cover promises, apart from being the best.
+fn check_cover(set: PrefixSet, protected: PrefixSet, limit: Size, cover: Cover) {
+  covered = PrefixSet.of_prefixes(set.width, cover.blocks)
+  check(cover.blocks.size <= limit, "the limit")
+  check(set.is_subset_of(covered) and not covered.overlaps(protected), "the cover's addresses")
   check(set.count().add(cover.added) == covered.count(), "the added addresses")
   check(covered.blocks() == cover.blocks, "the cover's blocks")
 }
 
+fn time_cover(width: Width, count: Size, limit: Size) {
+  nothing = PrefixSet.empty(width)
+  set = set_to_cover(count, nothing)
+  check_cover(set, nothing, limit, timed("cover with {limit}", () => set.cover(limit)))
+}
+
 fn time_protection(width: Width, count: Size, partners: Size, limit: Size) {
   protected = PrefixSet.of_prefixes(width, scattered(width, partners, 4))
-  set = PrefixSet.of_prefixes(width, scattered(width, count, 3)).difference(protected)
-  Console.print("{set.blocks().size} blocks of {width} bits, with {partners} protected")
+  set = set_to_cover(count, protected)
   least = timed("least limit", () => set.least_limit(protected))
   loosest = timed("cover with {least}", () => set.protected_cover(protected, least))
   cover = timed("cover with {limit}", () => set.protected_cover(protected, limit))
   shortest = timed("cover within its budget", () => set.cover_within_budget(protected, cover.added))
-  check(loosest.blocks.size == least and cover.blocks.size <= limit, "the limits")
+  for found in [loosest, cover, shortest] { check_cover(set, protected, limit, found) }
+  check(loosest.blocks.size == least, "the least limit")
   check(shortest.blocks.size == cover.blocks.size and shortest.added == cover.added, "the budget")
-  for found in [loosest, cover, shortest] {
-    covered = PrefixSet.of_prefixes(width, found.blocks)
-    check(set.is_subset_of(covered) and not covered.overlaps(protected), "the protected cover")
-    check(set.count().add(found.added) == covered.count(), "the added addresses")
-  }
 }
 
 fn time_length(width: Width, count: Size, partners: Size, limit: Size, longest: Width) {
@@ -71,17 +81,11 @@ fn time_length(width: Width, count: Size, partners: Size, limit: Size, longest: 
   networks =
     scattered(width, partners, 4).map(part => Prefix.containing(width, part.first, longest))
   protected = PrefixSet.of_prefixes(width, networks)
-  set = PrefixSet.of_prefixes(width, scattered(width, count, 3)).difference(protected)
-  Console.print("{set.blocks().size} blocks of {width} bits, with {partners} protected")
+  set = set_to_cover(count, protected)
   unlimited = timed("cover with {limit}", () => set.protected_cover(protected, limit))
   cover = timed("within /{longest}", () => set.cover_within_length(protected, limit, longest))
-  covered = PrefixSet.of_prefixes(width, cover.blocks)
-  check(
-    cover.blocks.size <= limit and cover.blocks.all(block => block.length <= longest),
-    "the limits",
-  )
-  check(set.is_subset_of(covered) and not covered.overlaps(protected), "the cover within a length")
-  check(set.count().add(cover.added) == covered.count(), "the added addresses")
+  check_cover(set, protected, limit, cover)
+  check(cover.blocks.all(block => block.length <= longest), "the longest length")
   check(longest < width or cover == unlimited, "a length of the whole width")
 }
 
