@@ -1,5 +1,9 @@
 // What claims mean by a number of addresses. None of this is compiled.
 
+// The most items that Stet lets a List hold. A lemma's slices have no such limit, so one that finds
+// a List as long as a slice has to require this. It rules out nothing that a caller could pass.
+pub const list_capacity = 1 << 48
+
 // The number of addresses in `from..to` that pass a test.
 pub spec fn count_in(from: Int, to: Int, passes: fn(Int) -> Bool) -> Int {
   range_list(from, to).count(passes)

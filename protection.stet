@@ -6,6 +6,7 @@
 part proofs/protection
 
 import ./address { Width }
+import ./counting
 import ./prefix { Prefix, are_in_order }
 import ./ranges { Range, is_canonical }
 

@@ -1,10 +1,19 @@
-// Works out a fork's table. A split takes one choice from each half's table, so the work goes by
-// the number of choices that they have, and not by their blocks.
+// Works out a fork's table from the tables of its halves.
+//
+// A split takes one choice from each half's table. It uses the blocks of both, and spares what they
+// do and the addresses outside their hulls. So the work goes by the number of choices that the
+// halves have, and not by their blocks. There are two searches:
+// - `best_split` answers for one limit, with a lookup for each of the lower half's choices.
+// - `find_maxima` answers for many numbers of blocks in one pass, but only counts a split toward
+//   the very number that it uses.
 
 part of cover
 
-// How many neighboring choices one test can rule out.
+// How many neighboring choices of the upper half one test can rule out.
 const run_size = 16
+
+// One in this many of the lower half's choices is tried ahead of the rest.
+const sample_stride = 16
 
 // Lists a fork's best choices for a span of limits.
 fn Halves.table(self, hull: Prefix, lowest_limit: Size, highest_limit: Size) -> List<Choice> {
@@ -12,24 +21,29 @@ fn Halves.table(self, hull: Prefix, lowest_limit: Size, highest_limit: Size) -> 
   proved require lowest_limit == 1 or @can_share(lowest_limit)
   claim is_table(result, lowest_limit, highest_limit) and @are_best(hull, highest_limit, result)
 
+  // The first choice has none before it to build on, and may use any number of blocks up to its
+  // limit, so it takes a search of its own. No split fits a limit of 1.
   var best = if lowest_limit == 1 { whole_hull } else { @best_choice(hull, lowest_limit) }
-  most = @most_spared(hull, lowest_limit + 1, highest_limit - lowest_limit)
+
+  // Each later limit can only beat the one before it with a split that uses all of its blocks.
+  maxima = @find_maxima(hull, lowest_limit, highest_limit - lowest_limit)
 
   // The tables are most of a cover's memory, so they keep no room to grow.
   var choices = List<Choice>()
-  choices.reserve_exact(most.size + 1)
+  choices.reserve_exact(maxima.size + 1)
   choices.push(best)
-  for at, spared in most {
+  for at, spared in maxima {
     invariant is_table(choices, lowest_limit, lowest_limit + at)
       and best == choices[choices.size - 1]
     invariant @are_best(hull, lowest_limit + at, choices)
 
     // So a split that was skipped for an earlier entry can't beat `best` either.
-    invariant every i in 0..at { most[i] <= best.spared }
+    invariant every i in 0..at { maxima[i] <= best.spared }
 
-    proof next_limit_is_best(self, hull, lowest_limit, most, at, best)
+    limit = lowest_limit + 1 + at
+    proof next_limit_is_best(self, hull, lowest_limit, limit, maxima, best)
     if spared > best.spared {
-      best = Choice { spared, used: lowest_limit + 1 + at }
+      best = Choice { spared, used: limit }
       choices.push(best)
     }
   }
@@ -38,62 +52,65 @@ fn Halves.table(self, hull: Prefix, lowest_limit: Size, highest_limit: Size) -> 
   choices
 }
 
-// For each of `count` numbers of blocks from `from` up, finds the most that a split can spare with
-// just that many. An entry may be lower, or 0, if an earlier one spares as many.
-fn Halves.most_spared(self, hull: Prefix, from: Int, count: Size) -> List<U128> {
-  proved require @divide(hull) and 1 <= from <= (1 << 56) + 1
-  claim result.size == count and @can_spare(hull, from, result)
-  claim every lower in @lower.choices { @was_tried(hull, lower, from, result) }
+// Returns `count` entries. Entry `at` is the most that a split can spare with just
+// `lowest + 1 + at` blocks. It may be lower, or 0, if an earlier entry spares as many.
+fn Halves.find_maxima(self, hull: Prefix, lowest: Size, count: Size) -> List<U128> {
+  proved require @divide(hull)
+  claim result.size == count and @can_spare(hull, lowest, result)
+  claim every lower in @lower.choices { @was_tried(hull, lower, lowest, result) }
 
-  var most = List.filled(count, u128.zero)
+  var maxima = List.filled(count, u128.zero)
 
   // A sample of the splits comes close to the best, which lets most of the others be skipped.
-  for at in run_size..@lower.choices.size by run_size {
-    @try_splits(hull, @lower.choices[at], from, edit most)
+  for at in sample_stride..@lower.choices.size by sample_stride {
+    @try_splits(hull, @lower.choices[at], lowest, edit maxima)
   }
 
   for done, lower in @lower.choices {
-    invariant every i in 0..done { @was_tried(hull, @lower.choices[i], from, most) }
+    invariant every i in 0..done { @was_tried(hull, @lower.choices[i], lowest, maxima) }
 
-    @try_splits(hull, lower, from, edit most)
+    @try_splits(hull, lower, lowest, edit maxima)
   }
 
-  most
+  maxima
 }
 
-// Tries one choice of the lower half with each of the upper half's. Nearly all of a large cover's
-// time goes here.
-fn Halves.try_splits(self, hull: Prefix, lower: Choice, from: Int, edit most: [U128]) {
-  proved require @divide(hull) and @lower.choices.has(lower) and 1 <= from <= (1 << 56) + 1
-  proved require @can_spare(hull, from, most)
-  claim @can_spare(hull, from, most) and @was_tried(hull, lower, from, most)
-  claim every at in 0..most.size { (old most)[at] <= most[at] }
+// Tries one choice of the lower half with each of the upper half's, and raises the entries that
+// those splits beat. Nearly all of a large cover's time goes here.
+fn Halves.try_splits(self, hull: Prefix, lower: Choice, lowest: Size, edit maxima: [U128]) {
+  proved require @divide(hull) and @lower.choices.has(lower)
+  proved require @can_spare(hull, lowest, maxima)
+  claim @can_spare(hull, lowest, maxima) and @was_tried(hull, lower, lowest, maxima)
+  claim every at in 0..maxima.size { (old maxima)[at] <= maxima[at] }
 
+  // With an upper choice, the split spares `base` more than that does, and belongs in the entry at
+  // its `used - offset`. Only the choices from `start` to the end of `uppers` have an entry.
   base = plus(@outside(hull), lower.spared)
-  fewest = from - lower.used
-  uppers = @upper.choices[..@upper.count_within(fewest + most.size - 1)]
-  var start = @upper.count_within(fewest - 1)
+  offset = lowest + 1 - lower.used
+  uppers = @upper.choices[..@upper.count_within(offset + maxima.size - 1)]
+  var start = @upper.count_within(offset - 1)
   spec first = start
   while start < uppers.size {
-    invariant first <= start and @can_spare(hull, from, most)
-    invariant every at in 0..most.size { (old most)[at] <= most[at] }
+    invariant first <= start and @can_spare(hull, lowest, maxima)
+    invariant every at in 0..maxima.size { (old maxima)[at] <= maxima[at] }
     invariant every i in first..start {
-      i >= uppers.size or reaches(most, uppers[i].used - fewest, @spared(hull, lower, uppers[i]))
+      i >= uppers.size or reaches(maxima, uppers[i].used - offset, @spared(hull, lower, uppers[i]))
     }
 
-    // A run's first choice has the fewest blocks, and its last spares the most.
+    // A run's first choice has the fewest blocks, and its last spares the most. If the first one's
+    // entry already matches that, no split in the run can be in the table.
     end = min(start + run_size, uppers.size)
-    if most[uppers[start].used - fewest] < plus(base, uppers[end - 1].spared) {
-      spec before = most
+    if maxima[uppers[start].used - offset] < plus(base, uppers[end - 1].spared) {
+      spec before = maxima
       for i in start..end {
-        invariant @can_spare(hull, from, most)
-          and every at in 0..most.size { before[at] <= most[at] }
+        invariant @can_spare(hull, lowest, maxima)
+          and every at in 0..maxima.size { before[at] <= maxima[at] }
         invariant every j in start..i {
-          @spared(hull, lower, uppers[j]) <= most[uppers[j].used - fewest].value()
+          @spared(hull, lower, uppers[j]) <= maxima[uppers[j].used - offset].value()
         }
 
-        (at, spared) = (uppers[i].used - fewest, plus(base, uppers[i].spared))
-        if most[at] < spared { most[at] = spared }
+        (at, spared) = (uppers[i].used - offset, plus(base, uppers[i].spared))
+        if maxima[at] < spared { maxima[at] = spared }
       }
     }
 
@@ -121,7 +138,8 @@ fn Halves.best_choice(self, hull: Prefix, limit: Size) -> Choice {
 }
 
 // Returns the choice that each half takes in the best split of a limit. It tries each of the lower
-// half's, and gives the rest of the limit to the upper half.
+// half's, and gives the rest of the limit to the upper half. Of equally good splits it keeps the
+// first, which decides which of several equally good covers a caller gets.
 fn Halves.best_split(self, limit: Size) -> (Choice, Choice) {
   proved require @can_share(limit) and @lower.hull.end() <= @upper.hull.start()
   claim @is_best_split(limit, result)
@@ -137,8 +155,9 @@ fn Halves.best_split(self, limit: Size) -> (Choice, Choice) {
 
     // The sum fits, since each half spares less than its own hull.
     prove lower.spared.value() < @lower.hull.size() and upper.spared.value() < @upper.hull.size()
-    (spared, most) = (plus(lower.spared, upper.spared), plus(best.0.spared, best.1.spared))
-    if spared > most or (spared == most and lower.used + upper.used < best.0.used + best.1.used) {
+    (spared, used) = (plus(lower.spared, upper.spared), lower.used + upper.used)
+    (best_spared, best_used) = (plus(best.0.spared, best.1.spared), best.0.used + best.1.used)
+    if spared > best_spared or (spared == best_spared and used < best_used) {
       best = (lower, upper)
     }
   }
@@ -172,35 +191,38 @@ spec fn Halves.has_split(self, hull: Prefix, spared: Int, used: Int) -> Bool {
 }
 
 // Whether each entry is 0, or is what some split spares with its number of blocks.
-spec fn Halves.can_spare(self, hull: Prefix, from: Int, most: [U128]) -> Bool {
-  every at, spared in most {
-    spared.value() == 0 or @has_split(hull, spared.value(), from + at)
+spec fn Halves.can_spare(self, hull: Prefix, lowest: Int, maxima: [U128]) -> Bool {
+  every at, spared in maxima {
+    spared.value() == 0 or @has_split(hull, spared.value(), lowest + 1 + at)
   }
 }
 
 // Whether some entry up to `at` spares at least this many.
-spec fn reaches(most: [U128], at: Int, spared: Int) -> Bool {
-  any i in 0..most.size { i <= at and spared <= most[i].value() }
+spec fn reaches(maxima: [U128], at: Int, spared: Int) -> Bool {
+  any i in 0..maxima.size { i <= at and spared <= maxima[i].value() }
 }
 
 // Whether each split with this lower choice is matched by an entry that has no more blocks.
-spec fn Halves.was_tried(self, hull: Prefix, lower: Choice, from: Int, most: [U128]) -> Bool {
+spec fn Halves.was_tried(self, hull: Prefix, lower: Choice, lowest: Int, maxima: [U128]) -> Bool {
   every upper in @upper.choices {
-    at = lower.used + upper.used - from
-    if 0 <= at < most.size { reaches(most, at, @spared(hull, lower, upper)) }
+    at = lower.used + upper.used - (lowest + 1)
+    if 0 <= at < maxima.size { reaches(maxima, at, @spared(hull, lower, upper)) }
   }
 }
 
-// Whether no split of a limit with this lower choice spares more than another, or as many with
-// fewer blocks.
+// How splits rank. One that spares `gain` more addresses than another, with `extra_blocks` more
+// blocks, is no better if it spares fewer, or as many with no fewer blocks.
+spec fn is_no_gain(gain: Int, extra_blocks: Int) -> Bool {
+  gain < 0 or (gain == 0 and extra_blocks >= 0)
+}
+
+// Whether no split of a limit with this lower choice is better than `best`.
 spec fn Halves.is_no_better_with(self, lower: Choice, limit: Int, best: (Choice, Choice)) -> Bool {
   every upper in @upper.choices {
     gain =
       lower.spared.value() + upper.spared.value() - best.0.spared.value() - best.1.spared.value()
     used = lower.used + upper.used
-    if used <= limit {
-      gain < 0 or (gain == 0 and best.0.used + best.1.used <= used)
-    }
+    if used <= limit { is_no_gain(gain, used - best.0.used - best.1.used) }
   }
 }
 
@@ -211,8 +233,7 @@ spec fn Halves.is_best_split(self, limit: Int, split: (Choice, Choice)) -> Bool 
     and every lower in @lower.choices { @is_no_better_with(lower, limit, split) }
 }
 
-// Whether a choice takes the hull whole or is some split, and no split of a limit spares more, or
-// as many with fewer blocks.
+// Whether a choice takes the hull whole or is some split, and no split of a limit is better.
 spec fn Halves.is_best(self, hull: Prefix, limit: Int, choice: Choice) -> Bool {
   spared = choice.spared.value()
   (if spared == 0 { choice.used == 1 } else { @has_split(hull, spared, choice.used) })
@@ -220,7 +241,7 @@ spec fn Halves.is_best(self, hull: Prefix, limit: Int, choice: Choice) -> Bool {
       every upper in @upper.choices {
         gain = @spared(hull, lower, upper) - spared
         used = lower.used + upper.used
-        if used <= limit { gain < 0 or (gain == 0 and choice.used <= used) }
+        if used <= limit { is_no_gain(gain, used - choice.used) }
       }
     }
 }

@@ -44,23 +44,21 @@ proof fn no_rival_does_better(plan: Plan, protected: [Range], rival: [Prefix], l
 proof fn next_limit_is_best(
   halves: Halves,
   hull: Prefix,
-  lowest: Int,
-  most: [U128],
-  at: Int,
+  lowest: Size,
+  limit: Size,
+  maxima: [U128],
   best: Choice,
 ) {
-  require 0 <= at < most.size,
-    0 <= lowest,
-    best.used <= lowest + at <= (1 << 56) - 1,
-    halves.is_best(hull, lowest + at, best)
-  require halves.can_spare(hull, lowest + 1, most), every i in 0..at { most[i] <= best.spared }
-  require every lower in halves.lower.choices { halves.was_tried(hull, lower, lowest + 1, most) }
+  spec at = limit - (lowest + 1)
 
-  spec limit = lowest + 1 + at
+  require 0 <= at < maxima.size, best.used < limit, halves.is_best(hull, limit - 1, best)
+  require halves.can_spare(hull, lowest, maxima), every i in 0..at { maxima[i] <= best.spared }
+  require every lower in halves.lower.choices { halves.was_tried(hull, lower, lowest, maxima) }
+
   claim halves.is_best(
     hull,
     limit,
-    if most[at] > best.spared { Choice { spared: most[at], used: limit } } else { best },
+    if maxima[at] > best.spared { Choice { spared: maxima[at], used: limit } } else { best },
   )
 }
 

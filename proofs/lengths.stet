@@ -238,7 +238,7 @@ proof fn blocks_can_grow(
   parts: [Prefix],
 ) {
   require set.widens_to(forced, longest), forced.can_protect(protected)
-  require parts.size <= 1 << 48, every part in parts { not protected.meets(part) }
+  require parts.size <= counting.list_capacity, every part in parts { not protected.meets(part) }
   claim any grown: List<Prefix> { set.grows_to(protected, longest, parts, grown) }
 
   last = parts.size - 1
@@ -264,7 +264,7 @@ proof fn cover_can_grow(
   parts: [Prefix],
 ) {
   require set.widens_to(forced, longest), forced.can_protect(protected)
-  require parts.size <= 1 << 48, set.is_safely_covered_by(protected, parts)
+  require parts.size <= counting.list_capacity, set.is_safely_covered_by(protected, parts)
   claim any grown: List<Prefix> {
     grown.size == parts.size and forced.is_safely_covered_by(protected, grown)
   }

@@ -53,7 +53,7 @@ proof fn needed_is_least(set: PrefixSet, protected: PrefixSet, exact: [Prefix]) 
   require set.is_listed_by(exact),
     set.can_protect(protected),
     prefix.are_in_order(exact, set.width),
-    exact.size <= 1 << 48
+    exact.size <= counting.list_capacity
 
   spec needed = protection.blocks_needed(exact, protected.ranges)
   claim set.is_least_limit(protected, needed)

@@ -78,7 +78,7 @@ pub spec fn has_least_cover(blocks: [Prefix], protected: [Range]) -> Bool {
 }
 
 pub proof fn some_cover_has_no_more(blocks: [Prefix], protected: [Range]) {
-  require are_clear(blocks, protected), blocks.size <= 1 << 48
+  require are_clear(blocks, protected), blocks.size <= counting.list_capacity
   claim has_least_cover(blocks, protected)
 
   if blocks.size > 0 {
@@ -95,7 +95,7 @@ pub proof fn some_cover_has_no_more(blocks: [Prefix], protected: [Range]) {
 // The last block either gets a block of its own, or shares the one around its neighbor, which may
 // have to grow.
 proof fn cover_one_more(outer: [Prefix], blocks: [Prefix], protected: [Range]) {
-  require 1 <= blocks.size <= 1 << 48, are_clear(blocks, protected)
+  require 1 <= blocks.size <= counting.list_capacity, are_clear(blocks, protected)
   require is_least_cover(outer, blocks[..blocks.size - 1], protected)
   claim has_least_cover(blocks, protected)
 
@@ -124,7 +124,7 @@ proof fn cover_one_more(outer: [Prefix], blocks: [Prefix], protected: [Range]) {
 }
 
 proof fn grow_one(outer: [Prefix], at: Int, larger: Prefix, blocks: [Prefix], protected: [Range]) {
-  require 1 <= blocks.size <= 1 << 48, outer.size == blocks_needed(blocks, protected)
+  require 1 <= blocks.size <= counting.list_capacity, outer.size == blocks_needed(blocks, protected)
   require are_clear(outer, protected), is_clear(larger, protected)
   require 0 <= at < outer.size, larger.encloses(outer[at]), larger.encloses(blocks[blocks.size - 1])
   require every i in 0..blocks.size - 1 { is_enclosed(blocks[i], outer) }
