@@ -371,6 +371,9 @@ pub fn PrefixSet.cover_within_budget(self, protected: PrefixSet, budget: Nat) ->
     }
   }
 
+  // This leaves out that the limit is never refused. A budget of 0 doesn't make the call, so saying
+  // that here would take a proof that it returns, though it could run out of memory. A law may
+  // suppose that its calls return, so `budget_gives_a_protected_cover` says it in full.
   claim if succeeds and @protected_cover(protected, result.blocks.size) returns found {
     result == found
   }
@@ -381,6 +384,9 @@ pub fn PrefixSet.cover_within_budget(self, protected: PrefixSet, budget: Nat) ->
   exact = @blocks()
   proof in_terms_of_blocks(self, protected, exact)
   proof added_by_any_cover(self, exact)
+
+  // The search would give these blocks too, but only after it had planned the whole set's cover,
+  // which can take gigabytes.
   if budget.is_zero() {
     own = Cover { blocks: exact, added: Nat.zero() }
     proof own_blocks_are_the_shortest(self, own.blocks)
@@ -388,10 +394,9 @@ pub fn PrefixSet.cover_within_budget(self, protected: PrefixSet, budget: Nat) ->
     return own
   }
 
-  shortest = cover.shortest(@width, exact, protected.ranges, @count().add(budget))
-
-  // Asking again makes sure that both calls choose the same one of several equally good covers.
-  @protected_cover(protected, shortest.size)
+  // The search only finds a limit, so `protected_cover` is what breaks a tie between covers.
+  limit = cover.fewest_blocks(@width, exact, protected.ranges, @count().add(budget))
+  @protected_cover(protected, limit)
 }
 
 // Covers the set as `protected_cover` does, but with no block whose length is more than `longest`.

@@ -256,3 +256,46 @@ proof fn table_is_a_floor(plan: Plan, protected: [Range], rival: [Prefix], limit
     no_rival_does_better(plan, protected, rival, limit)
   }
 }
+
+// Whether some blocks cover a plan as well as a choice says that they can.
+spec fn Plan.has_cover(self, choice: Choice, protected: [Range], parts: [Prefix]) -> Bool {
+  parts.size == choice.used
+    and @is_covered_by(parts)
+    and are_clear(parts, protected)
+    and count_inside(parts, @hull) <= @hull.size() - choice.spared.value()
+    and every block in parts { @hull.encloses(block) }
+}
+
+// Each choice stands for some cover, so a budget's search needn't build one to know its size.
+proof fn choice_has_a_cover(plan: Plan, protected: [Range], choice: Choice) {
+  require plan.heeds(protected), plan.choices.has(choice), choice.used <= counting.list_capacity
+  claim any parts: List<Prefix> { plan.has_cover(choice, protected, parts) }
+
+  if plan.halves is some(halves) and choice.spared.value() > 0 {
+    prove halves.has_split(plan.hull, choice.spared.value(), choice.used)
+    prove every lower in halves.lower.choices {
+      every upper in halves.upper.choices {
+        if halves.spared(plan.hull, lower, upper) == choice.spared.value()
+            and lower.used + upper.used == choice.used {
+          any parts: List<Prefix> { plan.has_cover(choice, protected, parts) }
+        }
+      }
+    } by {
+      choice_has_a_cover(halves.lower, protected, lower)
+      choice_has_a_cover(halves.upper, protected, upper)
+      prove every below: List<Prefix> {
+        every above: List<Prefix> {
+          if halves.lower.has_cover(lower, protected, below)
+              and halves.upper.has_cover(upper, protected, above) {
+            plan.has_cover(choice, protected, below + above)
+          }
+        }
+      } by {
+        joined_covers_add_up(plan.hull, halves, below, above)
+      }
+    }
+  } else {
+    plan_is_inside_its_hull(plan)
+    prove plan.has_cover(choice, protected, [plan.hull])
+  }
+}
