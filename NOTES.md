@@ -29,4 +29,3 @@
 - A prefix with several faults is refused for its length first, then for an address that's too wide,
   and last for being misaligned.
 - A refusal's message gives addresses in decimal.
-- A prefix prints as its first address in hexadecimal and then its length, as in `0x0a000000/8`.
