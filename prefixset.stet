@@ -389,6 +389,8 @@ pub fn PrefixSet.cover_within_budget(self, protected: PrefixSet, budget: Nat) ->
   // which can take gigabytes.
   if budget.is_zero() {
     own = Cover { blocks: exact, added: Nat.zero() }
+
+    // A cover that adds nothing holds just the set, and no list of those addresses is shorter.
     proof own_blocks_are_the_shortest(self, own.blocks)
     proof own_blocks_are_a_protected_cover(self, protected, own)
     return own

@@ -272,6 +272,7 @@ proof fn choice_has_a_cover(plan: Plan, protected: [Range], choice: Choice) {
   claim any parts: List<Prefix> { plan.has_cover(choice, protected, parts) }
 
   if plan.halves is some(halves) and choice.spared.value() > 0 {
+    // The choice came from some split, and the covers of its two halves join into one.
     prove halves.has_split(plan.hull, choice.spared.value(), choice.used)
     prove every lower in halves.lower.choices {
       every upper in halves.upper.choices {
